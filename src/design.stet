@@ -29,7 +29,7 @@ pub data Design { parts: Map<Name, Part> }
 pub Design is Json
 
 // Says which attribute of which part.
-pub data Place { part: Text, attribute: Text }
+pub data Place { part: Name, attribute: Name }
 
 // `before` is none for an attribute that was added, and `after` for one that was removed.
 pub data Change { place: Place, before: Value?, after: Value? }
