@@ -3,13 +3,16 @@
 import ./design { Change, Design, Name }
 import ./links { Links, leads_to }
 
+// A changed part is in at least one of the two designs.
+pub type Kinds = List<Name> where it.size > 0
+
 pub data Impact {
   change: Change,
-  kinds: List<Name>,  // the part's kind, or both if that changed, so relabelling it avoids no rule
+  kinds: Kinds,  // the part's kind, or both if that changed, so relabelling it avoids no rule
   functions: List<Name>,
 }
 
-fn kinds_of(part: Str, before: Design, after: Design) -> List<Name> {
+fn kinds_of(part: Str, before: Design, after: Design) -> Kinds {
   var kinds = List<Name>()
   if before.parts.get(part) is some(found) { kinds.push(found.kind) }
   if after.parts.get(part) is some(found) { kinds.push_unique(found.kind) }

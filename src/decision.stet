@@ -1,0 +1,53 @@
+// The answers that a market can get, and how several combine into one.
+
+import json { Json }
+
+// These are in rising order. `nothing` means that nothing is known to be due.
+pub table Filing | rank: Int {
+  nothing        | 0
+  document       | 1
+  notify         | 2
+  seek_approval  | 3
+}
+
+pub Filing is Json
+
+// What one row of a table says to do.
+pub table Outcome | filing: Filing {
+  document        | :document
+  notify          | :notify
+  seek_approval   | :seek_approval
+  specialist      | :nothing
+}
+
+pub Outcome is Json
+
+// A referral is a case and not a flag, so that a caller can't act on the filing and overlook it.
+// It keeps what's already due, since a specialist can only add to that.
+pub type Decision = settled(Filing) | specialist(at_least: Filing)
+
+pub fn Decision.least_filing(self) -> Filing {
+  match self {
+    :settled(filing) | :specialist(filing) => filing
+  }
+}
+
+pub fn strictest(outcomes: [Outcome]) -> Decision {
+  claim (result is :specialist(_)) == outcomes.has(:specialist)
+  claim every outcome in outcomes { outcome.filing.rank <= result.least_filing().rank }
+  claim result.least_filing() == :nothing
+    or any outcome in outcomes { outcome.filing == result.least_filing() }
+
+  var filing = Filing.nothing
+  for outcome in outcomes {
+    if outcome.filing.rank > filing.rank { filing = outcome.filing }
+  }
+
+  if outcomes.has(:specialist) { :specialist(filing) } else { :settled(filing) }
+}
+
+expect strictest([]) == :settled(:nothing)
+expect strictest([:notify, :document]) == :settled(:notify)
+expect strictest([:notify, :seek_approval, :document]) == :settled(:seek_approval)
+expect strictest([:specialist]) == :specialist(:nothing)
+expect strictest([:specialist, :seek_approval]) == :specialist(:seek_approval)
