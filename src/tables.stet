@@ -4,6 +4,7 @@ import json { Json }
 import ./decision { Outcome }
 import ./design { Change, Name }
 import ./impact { Impact }
+import ./size { Fit, SizeRange }
 
 pub type Action = added | removed | modified
 
@@ -13,6 +14,7 @@ pub data Row {
   attribute: Name? = none,
   function: Name? = none,
   action: Action? = none,
+  size: SizeRange? = none,
   outcome: Outcome,
 }
 
@@ -26,12 +28,12 @@ pub data Citation { table: Name, row: Int }
 // A kind of part, with one of the functions that it affects, or none if it affects none.
 pub data Situation { kind: Name, function: Name? }
 
-pub type Reason = row(Citation, Outcome) | no_row(Situation)
+pub type Reason = row(Citation, Outcome) | unmeasurable(Citation) | no_row(Situation)
 
 pub fn Reason.outcome(self) -> Outcome {
   match self {
     :row(_, outcome) => outcome
-    :no_row(_) => :specialist
+    :unmeasurable(_) | :no_row(_) => :specialist
   }
 }
 
@@ -39,11 +41,22 @@ fn action_of(change: Change) -> Action {
   if change.before is none { :added } else if change.after is none { :removed } else { :modified }
 }
 
+fn Row.fit(self, change: Change) -> Fit {
+  if @size is some(range) { range.fit(change) } else { :inside }
+}
+
+// A row whose size can't be measured still applies, and refers the change to a specialist.
+// Otherwise writing 2 as "2" would slip past it, to a milder row.
 pub fn Row.applies_to(self, impact: Impact) -> Bool {
   if @kind is some(kind) and not impact.kinds.has(kind) { return false }
   if @attribute is some(attribute) and attribute != impact.change.place.attribute { return false }
   if @function is some(function) and not impact.functions.has(function) { return false }
-  @action is none or @action == action_of(impact.change)
+  if @action is some(action) and action != action_of(impact.change) { return false }
+  @fit(impact.change) != :outside
+}
+
+fn Row.reason(self, citation: Citation, change: Change) -> Reason {
+  if @fit(change) == :unmeasurable { :unmeasurable(citation) } else { :row(citation, @outcome) }
 }
 
 fn Row.speaks_of(self, situation: Situation) -> Bool {
@@ -62,7 +75,7 @@ fn Table.reasons(self, impact: Impact) -> List<Reason> {
   var reasons = List<Reason>()
   for index, row in @rows {
     if row.applies_to(impact) {
-      reasons.push(:row(Citation { table: @name, row: index + 1 }, row.outcome))
+      reasons.push(row.reason(Citation { table: @name, row: index + 1 }, impact.change))
     }
   }
 

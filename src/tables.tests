@@ -70,3 +70,21 @@ test "a row about a part's new kind doesn't settle its old one" {
   impact = Impact { ..thicker_wall(), kinds: ["hardware", "label"] }
   expect decide([Row { kind: "label", outcome: :document }], impact) == :specialist(:document)
 }
+
+test "a size picks the row, and a gap between sizes goes to a specialist" {
+  rows: List<Row> = [
+    Row { size: SizeRange { unit: :percent, up_to: 5 }, outcome: :document },
+    Row { size: SizeRange { unit: :percent, over: 10 }, outcome: :seek_approval },
+  ]
+  expect decide(rows, wall_change(:number(100), :number(105))) == :settled(:document)
+  expect decide(rows, wall_change(:number(100), :number(107))) == :specialist(:nothing)
+  expect decide(rows, wall_change(:number(100), :number(111))) == :settled(:seek_approval)
+}
+
+test "writing a number as text doesn't slip past a size limit" {
+  rows: List<Row> = [
+    Row { outcome: :document },
+    Row { size: SizeRange { unit: :percent, over: 10 }, outcome: :seek_approval },
+  ]
+  expect decide(rows, wall_change(:number(1), :text("2"))) == :specialist(:document)
+}
