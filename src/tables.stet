@@ -48,6 +48,8 @@ fn Row.fit(self, change: Change) -> Fit {
 // A row whose size can't be measured still applies, and refers the change to a specialist.
 // Otherwise writing 2 as "2" would slip past it, to a milder row.
 pub fn Row.applies_to(self, impact: Impact) -> Bool {
+  claim result == meets(impact, self)
+
   if @kind is some(kind) and not impact.kinds.has(kind) { return false }
   if @attribute is some(attribute) and attribute != impact.change.place.attribute { return false }
   if @function is some(function) and not impact.functions.has(function) { return false }
@@ -65,6 +67,8 @@ fn Row.speaks_of(self, situation: Situation) -> Bool {
 }
 
 fn situations(impact: Impact) -> List<Situation> {
+  claim every situation: Situation { result.has(situation) == is_in(impact, situation) }
+
   impact.kinds.flat_map(kind => {
     if impact.functions.is_empty() { return [Situation { kind, function: none }] }
     impact.functions.map(function => Situation { kind, function })
@@ -72,6 +76,10 @@ fn situations(impact: Impact) -> List<Situation> {
 }
 
 fn Table.reasons(self, impact: Impact) -> List<Reason> {
+  claim every outcome: Outcome {
+    gives(result, outcome) == any row in @rows { says(row, impact, outcome) }
+  }
+
   var reasons = List<Reason>()
   for index, row in @rows {
     if row.applies_to(impact) {
@@ -83,18 +91,104 @@ fn Table.reasons(self, impact: Impact) -> List<Reason> {
 }
 
 fn has_row_for(tables: [Table], impact: Impact, situation: Situation) -> Bool {
+  claim result == is_classified(tables, impact, situation)
+
   tables.any(
     each_table => each_table.rows.any(row => row.speaks_of(situation) and row.applies_to(impact))
   )
 }
 
-// Returns every row that applies to the change, and then every gap. Each function that the change
-// affects needs a row, or a mild row about the display would also settle what it does to readings.
-pub fn classify(tables: [Table], impact: Impact) -> List<Reason> {
-  var reasons = tables.flat_map(each_table => each_table.reasons(impact))
-  for situation in situations(impact) {
-    if not has_row_for(tables, impact, situation) { reasons.push(:no_row(situation)) }
+fn rows_that_apply(tables: [Table], impact: Impact) -> List<Reason> {
+  claim every outcome: Outcome {
+    gives(result, outcome) == any_row_says(tables, impact, outcome)
   }
 
-  reasons
+  tables.flat_map(each_table => each_table.reasons(impact))
+}
+
+// Each function that the change affects needs a row, or a mild row about the display would also
+// settle what the change does to readings.
+fn gaps(tables: [Table], impact: Impact) -> List<Reason> {
+  claim every reason in result { reason is :no_row(_) }
+  claim (result.size > 0) == is_unclassified(tables, impact)
+
+  situations(impact)
+    .filter(situation => not has_row_for(tables, impact, situation))
+    .map(situation => Reason.no_row(situation))
+}
+
+pub fn classify(tables: [Table], impact: Impact) -> List<Reason> {
+  claim every outcome: Outcome { gives(result, outcome) == calls_for(tables, impact, outcome) }
+
+  cited = rows_that_apply(tables, impact)
+  missing = gaps(tables, impact)
+  prove if missing.size > 0 { missing[0].outcome() == :specialist }
+  prove every outcome: Outcome {
+    gives(missing, outcome) == (outcome == :specialist and missing.size > 0)
+  }
+
+  prove every outcome: Outcome {
+    gives(cited + missing, outcome) == (gives(cited, outcome) or gives(missing, outcome))
+  }
+
+  cited + missing
+}
+
+// What the tables mean, for the claims.
+
+spec fn meets(impact: Impact, row: Row) -> Bool {
+  change = impact.change
+  (if row.kind is some(kind) { impact.kinds.has(kind) })
+    and (if row.attribute is some(attribute) { change.place.attribute == attribute })
+    and (if row.function is some(function) { impact.functions.has(function) })
+    and (if row.action == :added { change.before is none })
+    and (if row.action == :removed { change.before is not none and change.after is none })
+    and (if row.action == :modified { change.before is not none and change.after is not none })
+    and (if row.size is some(range) { range.fit(change) != :outside })
+}
+
+pub spec fn says(row: Row, impact: Impact, outcome: Outcome) -> Bool {
+  is_unmeasurable = row.size is some(range) and range.fit(impact.change) == :unmeasurable
+  meets(impact, row) and outcome == if is_unmeasurable { Outcome.specialist } else { row.outcome }
+}
+
+spec fn is_in(impact: Impact, situation: Situation) -> Bool {
+  impact.kinds.has(situation.kind)
+    and if situation.function is some(function) {
+      impact.functions.has(function)
+    } else {
+      impact.functions.size == 0
+    }
+}
+
+spec fn is_classified(tables: [Table], impact: Impact, situation: Situation) -> Bool {
+  any each_table in tables {
+    any row in each_table.rows {
+      meets(impact, row)
+        and (if row.kind is some(kind) { situation.kind == kind })
+        and (if row.function is some(function) { situation.function == function })
+    }
+  }
+}
+
+// Whether some kind or function that the change touches has no row.
+pub spec fn is_unclassified(tables: [Table], impact: Impact) -> Bool {
+  any situation: Situation {
+    is_in(impact, situation) and not is_classified(tables, impact, situation)
+  }
+}
+
+pub spec fn any_row_says(tables: [Table], impact: Impact, outcome: Outcome) -> Bool {
+  any each_table in tables {
+    any row in each_table.rows { says(row, impact, outcome) }
+  }
+}
+
+pub spec fn calls_for(tables: [Table], impact: Impact, outcome: Outcome) -> Bool {
+  any_row_says(tables, impact, outcome)
+    or (outcome == :specialist and is_unclassified(tables, impact))
+}
+
+pub spec fn gives(reasons: [Reason], outcome: Outcome) -> Bool {
+  any reason in reasons { reason.outcome() == outcome }
 }
