@@ -32,11 +32,25 @@ pub fn Decision.least_filing(self) -> Filing {
   }
 }
 
+// Whether the decision does at least what the outcome asks.
+pub spec fn Decision.honors(self, outcome: Outcome) -> Bool {
+  if outcome == :specialist {
+    self is :specialist(_)
+  } else {
+    outcome.filing.rank <= @least_filing().rank
+  }
+}
+
+// Whether the decision asks for just this outcome, alone or beside a referral.
+pub fn Decision.asks_for(self, outcome: Outcome) -> Bool {
+  if outcome == :specialist { self is :specialist(_) } else { outcome.filing == @least_filing() }
+}
+
 pub fn strictest(outcomes: [Outcome]) -> Decision {
-  claim (result is :specialist(_)) == outcomes.has(:specialist)
-  claim every outcome in outcomes { outcome.filing.rank <= result.least_filing().rank }
-  claim result.least_filing() == :nothing
-    or any outcome in outcomes { outcome.filing == result.least_filing() }
+  claim every outcome in outcomes { result.honors(outcome) }
+  claim every outcome: Outcome {
+    if result.asks_for(outcome) { outcomes.has(outcome) }
+  }
 
   var filing = Filing.nothing
   for outcome in outcomes {

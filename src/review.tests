@@ -1,0 +1,60 @@
+import ./design { Number }
+import ./helpers { design_of, part }
+import ./size { SizeRange }
+import ./tables { Row }
+
+fn meter(wall: Number, colour: Str = "grey", font: Str = "serif") -> Design {
+  design_of([
+    (
+      "housing",
+      part("hardware", ["measure"], [("wall_mm", :number(wall)), ("colour", :text(colour))]),
+    ),
+    ("carton", part("label", [], [("font", :text(font))])),
+  ])
+}
+
+fn hardware() -> Table {
+  Table {
+    name: "Hardware",
+    rows: [
+      Row {
+        attribute: "wall_mm",
+        size: SizeRange { unit: :percent, up_to: 5 },
+        outcome: :document,
+      },
+      Row {
+        attribute: "wall_mm",
+        size: SizeRange { unit: :percent, over: 5 },
+        outcome: :seek_approval,
+      },
+      Row { attribute: "colour", outcome: :notify },
+    ],
+  }
+}
+
+fn decide(approved: Design, proposed: Design) -> Decision {
+  review([hardware()], approved, proposed, ["measure"]).decision
+}
+
+test "an unchanged design needs nothing" {
+  expect review([], meter(100), meter(100), [])
+    == Review { decision: :settled(:nothing), findings: [] }
+}
+
+test "steps that are each small add up from the approved design" {
+  expect decide(meter(100), meter(104)) == :settled(:document)
+  expect decide(meter(104), meter(108)) == :settled(:document)
+  expect decide(meter(100), meter(108)) == :settled(:seek_approval)
+}
+
+test "the market needs the strictest filing of any change" {
+  found = review([hardware()], meter(100), meter(101, "blue"), ["measure"])
+  expect found.findings.map(finding => finding.decision)
+    == [Decision.settled(:notify), Decision.settled(:document)]
+  expect found.decision == :settled(:notify)
+}
+
+test "an unclassified change goes to a specialist, even beside one that needs approval" {
+  expect decide(meter(100), meter(100, font: "sans")) == :specialist(:nothing)
+  expect decide(meter(100), meter(200, font: "sans")) == :specialist(:seek_approval)
+}
