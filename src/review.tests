@@ -38,7 +38,7 @@ fn decide(approved: Design, proposed: Design) -> Decision {
 
 test "an unchanged design needs nothing" {
   expect review([], meter(100), meter(100), [])
-    == Review { decision: :settled(:nothing), findings: [] }
+    == Review { decision: :settled(:nothing), findings: [], totals: [] }
 }
 
 test "steps that are each small add up from the approved design" {
@@ -57,4 +57,31 @@ test "the market needs the strictest filing of any change" {
 test "an unclassified change goes to a specialist, even beside one that needs approval" {
   expect decide(meter(100), meter(100, font: "sans")) == :specialist(:nothing)
   expect decide(meter(100), meter(200, font: "sans")) == :specialist(:seek_approval)
+}
+
+test "many small changes to different attributes can require a filing together" {
+  total = Total { at_least: 2, outcome: :notify }
+  market_tables = [
+    Table {
+      name: "Hardware",
+      rows: [Row { kind: "hardware", outcome: :document }],
+      totals: [total],
+    },
+    Table { name: "Labels", rows: [Row { kind: "label", outcome: :document }] },
+  ]
+
+  // The label isn't under the table that has the total.
+  one = review(market_tables, meter(100), meter(101, font: "sans"), [])
+  expect one.decision == :settled(:document)
+  expect one.totals.is_empty()
+
+  two = review(market_tables, meter(100), meter(101, "blue"), [])
+  expect two.decision == :settled(:notify)
+  expect two.totals == [ReachedTotal { table: "Hardware", changes: 2, total }]
+}
+
+test "a change that fits two rows of a table counts once toward its total" {
+  rows: List<Row> = [Row { outcome: :document }, Row { kind: "hardware", outcome: :document }]
+  counted = Table { name: "All", rows, totals: [Total { at_least: 2, outcome: :notify }] }
+  expect review([counted], meter(100), meter(101), []).decision == :settled(:document)
 }

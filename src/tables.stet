@@ -18,7 +18,12 @@ pub data Row {
   outcome: Outcome,
 }
 
-pub data Table { name: Name, rows: List<Row> }
+pub type Count = Int where it >= 1
+
+// Applies once this many changed attributes fall under the table's rows, however small each is.
+pub data Total { at_least: Count, outcome: Outcome }
+
+pub data Table { name: Name, rows: List<Row>, totals: List<Total> = [] }
 
 pub Table is Json
 
@@ -73,6 +78,12 @@ fn situations(impact: Impact) -> List<Situation> {
     if impact.functions.is_empty() { return [Situation { kind, function: none }] }
     impact.functions.map(function => Situation { kind, function })
   })
+}
+
+pub fn Table.applies_to(self, impact: Impact) -> Bool {
+  claim result == any row in @rows { meets(impact, row) }
+
+  @rows.any(row => row.applies_to(impact))
 }
 
 fn Table.reasons(self, impact: Impact) -> List<Reason> {
