@@ -1,0 +1,111 @@
+// The library's front door: checks a device's records, and assesses a version in every market.
+
+import ./design { Design, Name }
+import ./evidence { StaleTest, is_outdated, stale_tests }
+import ./records { Market, Mistake, Records }
+import ./review { Review, review }
+
+// Records that have no mistakes.
+pub type Dossier { pub readonly records: Records }
+  where records.markets.all((_, market) => records.designs.has(market.approved))
+    and records.tests.all(completed => records.designs.has(completed.version))
+
+pub data BadRecords { mistakes: List<Mistake> }
+pub data UnknownVersion { version: Text }
+
+pub data Assessment { market: Name, approved: Name, review: Review, stale_tests: List<StaleTest> }
+
+pub fn Dossier.new(take records: Records) -> Dossier fails BadRecords {
+  claim if succeeds { identical(result.records, old records) }
+
+  mistakes = records.mistakes()
+  if not mistakes.is_empty() { fail BadRecords { mistakes } }
+  Dossier { records }
+}
+
+// Whether this is the market's assessment, made from its own tables and its own approved version.
+spec fn Assessment.is_for(self, name: Name, supplied: Records, proposed: Design) -> Bool {
+  @market == name
+    and supplied.markets.get(name) is some(market)
+    and @approved == market.approved
+    and supplied.designs.get(market.approved) is some(approved)
+    and identical(@review, review(market.tables, approved, proposed, supplied.functions.keys()))
+}
+
+// Returns an assessment of the version for each market, in the order of the records.
+pub fn Dossier.assess(self, version: Str) -> List<Assessment> fails UnknownVersion {
+  claim succeeds == @records.designs.has(version)
+  claim if succeeds {
+    result.map(assessment => assessment.market) == @records.markets.keys()
+  }
+
+  claim if succeeds {
+    every assessment in result {
+      assessment.is_for(assessment.market, @records, @records.designs[version])
+    }
+  }
+
+  claim if succeeds {
+    every assessment in result {
+      every completed in @records.tests {
+        if completed.is_used_in(assessment.market)
+            and is_outdated(
+              completed,
+              @records.designs[completed.version],
+              @records.designs[version],
+            ) {
+          assessment.stale_tests.any(stale => stale.completed == completed)
+        }
+      }
+    }
+  }
+
+  proposed = @records.designs.get(version) else fail UnknownVersion { version }
+  stale = stale_tests(@records.tests, @records.designs, proposed)
+  @records.markets.keys().map(name => @assess_market(name, proposed, stale))
+}
+
+fn Dossier.assess_market(self, name: Name, proposed: Design, stale: [StaleTest]) -> Assessment {
+  require @records.markets.has(name)
+  claim result.is_for(name, @records, proposed)
+  claim every found in stale {
+    if found.completed.is_used_in(name) { result.stale_tests.has(found) }
+  }
+
+  market = @records.markets[name]
+  approved = @records.designs[market.approved]
+  Assessment {
+    market: name,
+    approved: market.approved,
+    review: review(market.tables, approved, proposed, @records.functions.keys()),
+    stale_tests: stale.filter(found => found.completed.is_used_in(name)),
+  }
+}
+
+// Two makers go from the same approved design to the same proposed one, under the same tables. One
+// does it at once, and the other through any versions at all. The market asks the same of both.
+pub proof fn splitting_avoids_no_filing(
+  at_once: Dossier,
+  in_steps: Dossier,
+  market: Name,
+  version: Name,
+) {
+  require at_once.records.markets.has(market), in_steps.records.markets.has(market)
+  require at_once.records.designs.has(version), in_steps.records.designs.has(version)
+  require identical(at_once.records.functions, in_steps.records.functions)
+  require identical(at_once.records.markets[market].tables, in_steps.records.markets[market].tables)
+  require identical(at_once.approved_design(market), in_steps.approved_design(market))
+  require identical(at_once.records.designs[version], in_steps.records.designs[version])
+
+  claim every combined in at_once.assess(version) {
+    every last_step in in_steps.assess(version) {
+      if combined.market == market and last_step.market == market {
+        last_step.review.decision == combined.review.decision
+      }
+    }
+  }
+}
+
+spec fn Dossier.approved_design(self, market: Name) -> Design? {
+  @records.designs.get((try @records.markets.get(market)).approved)
+}
