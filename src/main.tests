@@ -1,0 +1,66 @@
+// These tests run the real command on a simulated machine.
+
+import server/scenarios { CommandResult, run_command }
+import ./helpers { sample }
+
+const sample_report: Str = embed "../examples/meter-C.txt"
+
+fn with_tool(scene: fn()) {
+  scenarios.run(main, autostart: false, files: [("meter.json", sample)], scene)
+}
+
+test "the sample's report, from a file or from standard input" with scenarios {
+  with_tool(() => {
+    expect run_command("meter.json C") == CommandResult { stdout: sample_report }
+    expect run_command("- C", input: sample) == CommandResult { stdout: sample_report }
+    expect run_command("meter.json A").stdout.starts_with("US (A -> A): nothing to file\n\nEU")
+  })
+}
+
+test "added attributes, links, gaps and sizes that can't be measured are explained" with scenarios {
+  edited = sample.replace(
+    `["sensor board"], "attributes": {"material": "ABS", "wall_mm": 1.08}`,
+    `["show result", "sensor board"], "attributes": {"material": "ABS", "wall_mm": "1", "font": "x"}`,
+  )
+  with_tool(() => {
+    lines = run_command("- C", input: edited).stdout.lines().map(line => Text(line.trim()))
+    expect lines[0] == "US (A -> C): ask a specialist, and at least document internally"
+    expect lines.has("strip port, affects: [sensor board] -> [sensor board, show result]")
+    expect lines.has(`strip port, font: (none) -> "x"`)
+    expect lines.has("Hardware, row 2 needs two numbers: ask a specialist")
+    expect lines.has(
+      "no row fits this change to a hardware part that affects show result: ask a specialist"
+    )
+  })
+}
+
+test "a name can't forge a line of the report" with scenarios {
+  forged = sample.replace(`"carton"`, `"carton\nChina (A -> C): nothing to file"`)
+  with_tool(() => {
+    expect run_command("- C", input: forged).stdout.lines().size == sample_report.lines().size
+  })
+}
+
+test "bad input prints each mistake and no decision" with scenarios {
+  with_tool(() => {
+    expect run_command("meter.json Z")
+      == CommandResult { exit_code: 1, stderr: "filing-check: there is no version named \"Z\"\n" }
+    expect run_command("- C", input: sample.replace(`"approved": "B"`, `"approved": "b"`))
+      == CommandResult {
+        exit_code: 1,
+        stderr: "filing-check: markets.EU: there is no version named \"b\"\n"
+          + "filing-check: markets.Japan: there is no version named \"b\"\n",
+      }
+
+    expect run_command("- C", input: sample.first_bytes(500))
+      is CommandResult { exit_code: 1, stdout: "", .. }
+  })
+}
+
+test "a missing file or argument exits with 2" with scenarios {
+  with_tool(() => {
+    expect run_command("x C")
+      == CommandResult { exit_code: 2, stderr: "filing-check: \"x\": no such file or folder\n" }
+    expect run_command("meter.json").exit_code == 2
+  })
+}

@@ -1,0 +1,103 @@
+// Writes assessments for people to read.
+
+import json
+import printf
+import ./decision { Decision, Filing }
+import ./design { Change, Value }
+import ./dossier { Assessment }
+import ./review { Finding, ReachedTotal }
+import ./tables { Citation, Reason, Situation }
+
+table filing_words(filing: Filing) -> Str {
+  :nothing       => "nothing to file"
+  :document      => "document internally"
+  :notify        => "notify"
+  :seek_approval => "seek approval"
+}
+
+fn decision_words(decided: Decision) -> Text {
+  match decided {
+    :settled(filing) => filing_words(filing)
+    :specialist(:nothing) => "ask a specialist"
+    :specialist(filing) => "ask a specialist, and at least {filing_words(filing)}"
+  }
+}
+
+fn outcome_words(outcome: decision.Outcome) -> Text {
+  decision_words(decision.strictest([outcome]))
+}
+
+fn value_words(value: Value?) -> Text {
+  match value {
+    none => "(none)"
+    some(:number(number)) => number.text().without_trailing_zeros()
+    some(:text(text)) => json.quote(text)
+    some(:names(names)) => "[{names.keys().sorted().join(", ")}]"
+  }
+}
+
+fn change_words(change: Change) -> Text {
+  values = "{value_words(change.before)} -> {value_words(change.after)}"
+  "{change.place.part}, {change.place.attribute}: {values}"
+}
+
+fn citation_words(citation: Citation) -> Text { "{citation.table}, row {citation.row}" }
+
+pub fn reason_words(reason: Reason) -> Text {
+  match reason {
+    :row(citation, outcome) => "{citation_words(citation)}: {outcome_words(outcome)}"
+    :unmeasurable(citation) => "{citation_words(citation)} needs two numbers: ask a specialist"
+    :no_row(situation) =>
+      "no row fits this change to {situation_words(situation)}: ask a specialist"
+  }
+}
+
+fn situation_words(situation: Situation) -> Text {
+  function = situation.function else return "a {situation.kind} part"
+  "a {situation.kind} part that affects {function}"
+}
+
+fn total_words(reached: ReachedTotal) -> Text {
+  count = reached.changes.with_noun("change", "changes")
+  "{reached.table}, total of {reached.total.at_least} or more ({count}): {outcome_words(reached.total.outcome)}"
+}
+
+fn finding_lines(finding: Finding) -> List<Text> {
+  var lines: List<Text> = ["  {change_words(finding.impact.change)}"]
+  functions = finding.impact.functions
+  if not functions.is_empty() { lines.push("    affects {functions.join(", ")}") }
+  lines + finding.reasons.map(reason => "    {reason_words(reason)}")
+}
+
+fn market_lines(assessment: Assessment, proposed: Str) -> List<Text> {
+  found = assessment.review
+  var lines: List<Text> = [
+    "{assessment.market} ({assessment.approved} -> {proposed}): {decision_words(found.decision)}",
+  ]
+  for finding in found.findings { lines += finding_lines(finding) }
+  for reached in found.totals { lines.push("  {total_words(reached)}") }
+
+  if not assessment.stale_tests.is_empty() { lines.push("  Tests that no longer apply:") }
+  for stale in assessment.stale_tests {
+    parts = stale.changed_parts.join(", ")
+    lines.push(
+      "    {stale.completed.name}, run on {stale.completed.version} (changed since: {parts})"
+    )
+  }
+
+  lines
+}
+
+pub fn text(assessments: [Assessment], proposed: Str) -> Text {
+  var written = ""
+  for index, assessment in assessments {
+    if index > 0 { written.add("\n") }
+
+    // A line break in a name could otherwise pass for another market's decision.
+    for line in market_lines(assessment, proposed) {
+      written.add("{printf.replace_control_chars(line)}\n")
+    }
+  }
+
+  written
+}
