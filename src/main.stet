@@ -5,6 +5,7 @@ import io
 import json
 import system
 import ./dossier { BadRecords, Dossier, UnknownVersion }
+import ./json_report
 import ./records { Records }
 import ./report
 
@@ -16,12 +17,16 @@ const lost_output: u8 = 3
 data Options {
   records: cli.FileOrDash,  // the records in JSON, or - for standard input
   version: Text,            // the proposed version
+  as_json: Bool,            // print JSON in place of text
 }
 
-Options is cli.Cli { records as "RECORDS", version as "VERSION" }
+Options is cli.Cli {
+  records as "RECORDS", version as "VERSION", as_json as "--json"
+}
 
 fn check_filings(input: [u8], options: Options) -> Text {
   assessments = Dossier(json.decode_strict<Records>(input)).assess(options.version)
+  if options.as_json { return json_report.text(assessments, options.version) }
   report.text(assessments, options.version)
 }
 

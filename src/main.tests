@@ -64,3 +64,32 @@ test "a missing file or argument exits with 2" with scenarios {
     expect run_command("meter.json").exit_code == 2
   })
 }
+
+test "the JSON report has the same answers" with scenarios {
+  with_tool(() => {
+    written = json.parse(run_command("meter.json C --json").stdout)
+    expect written.at("proposed").text() == "C"
+    expect written.at("markets").item(0).at("decision").text() == "seek_approval"
+    expect json.equals(
+      written.at("markets").item(1).at("totals").json(),
+      `[{"table": "Changes", "changes": 2, "total": {"at_least": 2, "outcome": "notify"}}]`,
+    )
+    expect json.equals(written.at("markets").item(2).json(), japan_in_json)
+  })
+}
+
+const japan_in_json = `
+  {
+    "market": "Japan", "approved": "B", "decision": "specialist", "at_least": "notify",
+    "changes": [
+      {"part": "carton", "attribute": "font", "before": "serif", "after": "sans", "functions": [],
+        "decision": "specialist", "at_least": "nothing",
+        "reasons": ["no row fits this change to a label part: ask a specialist"]},
+      {"part": "strip port", "attribute": "wall_mm", "before": 1.040000, "after": 1.080000,
+        "functions": ["measure glucose"], "decision": "notify", "at_least": "notify",
+        "reasons": ["Hardware, row 1: notify"]}
+    ],
+    "totals": [],
+    "stale_tests": [{"name": "Accuracy study", "version": "A", "changed_parts": ["strip port"]}]
+  }
+  `
