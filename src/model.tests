@@ -1,0 +1,272 @@
+// Compares the library with a slow model, on random devices that are small enough for their parts,
+// rows and tests to meet often. The model uses the library's types, and none of its logic.
+
+import random { Rng }
+import ./decision { Decision, Filing, Outcome }
+import ./design { Design, Name, Number, Part, Value }
+import ./dossier { Assessment, Dossier }
+import ./evidence { CompletedTest }
+import ./records { Market, Records }
+import ./size { Direction, Limit, SizeRange, Unit }
+import ./tables { Action, Row, Table, Total }
+
+// Parts and attributes are in the order that a review lists them.
+const parts: List<Name> = ["board", "chip", "port", "screen"]
+const attributes: List<Name> = ["affects", "kind", "material", "width"]
+const kinds: List<Name> = ["hardware", "software"]
+const functions: List<Name> = ["measure", "display"]
+const versions: List<Name> = ["A", "B", "C", "D"]
+const markets: List<Name> = ["US", "EU"]
+
+// Random records
+
+fn pick<T: Copy + Owned>(edit rng: Rng, choices: [T]) -> T { choices[rng.below(choices.size)] }
+
+fn maybe<T: Copy + Owned>(edit rng: Rng, choices: [T]) -> T? {
+  if rng.below(3) == 0 { pick(edit rng, choices) } else { none }
+}
+
+fn random_edit(edit rng: Rng, edit version: Design) {
+  name = pick(edit rng, parts)
+  edit part = version.parts.get_or_insert(name, Part { kind: "hardware", affects: Set() })
+  match rng.below(12) {
+    0 => part.kind = pick(edit rng, kinds)
+    1 => part.attributes.swap_remove(pick(edit rng, attributes))
+    2 => part.attributes["material"] = :text(pick(edit rng, ["ABS", "PC"]))
+    3 => part.affects.clear()
+    4..=6 => part.affects.add(pick(edit rng, parts + functions))
+    7 => version.parts.swap_remove(name)
+    else => part.attributes["width"] = :number(Number(pick(edit rng, [-10, 0, 9, 10, 11, 12, 15])))
+  }
+}
+
+// Each version is the one before it with a few edits.
+fn random_designs(edit rng: Rng) -> Map<Name, Design> {
+  var designs = Map<Name, Design>(), current = Design { parts: Map() }
+  for _ in 0..30 { random_edit(edit rng, edit current) }
+  for version in versions {
+    for _ in 0..rng.below(4) { random_edit(edit rng, edit current) }
+    targets = current.parts.keys() + functions
+    for _, edit part in current.parts { part.affects.retain(target => targets.has(target)) }
+    designs[version] = current
+  }
+
+  designs
+}
+
+fn random_size(edit rng: Rng) -> SizeRange? {
+  unit = try maybe(edit rng, Unit.all)
+  over = pick(edit rng, [0, 1, 10])
+  up_to = maybe(edit rng, [over + 1, over + 10]).map(top => Limit(top))
+  SizeRange { unit, over: Limit(over), up_to, direction: maybe(edit rng, Direction.all) }
+}
+
+fn random_table(edit rng: Rng, name: Name) -> Table {
+  rows = List.filled_by(rng.below(5), _ => Row {
+    kind: maybe(edit rng, kinds),
+    attribute: maybe(edit rng, attributes),
+    function: maybe(edit rng, functions),
+    action: maybe(edit rng, Action.all),
+    size: random_size(edit rng),
+    outcome: pick(edit rng, Outcome.all),
+  })
+
+  totals = List.filled_by(rng.below(2), _ => Total {
+    at_least: 1 + rng.below(4),
+    outcome: pick(edit rng, Outcome.all),
+  })
+
+  Table { name, rows, totals }
+}
+
+fn random_records(seed: u32) -> Records {
+  var rng = random.new(seed)
+  designs = random_designs(edit rng)
+  tests = versions.map(version => CompletedTest {
+    name: "test of {version}",
+    version,
+    covers: List.filled_by(2, _ => pick(edit rng, designs[version].parts.keys() + functions)),
+    markets: maybe(edit rng, markets).map(market => [market]),
+  })
+
+  by_market = Map.of(
+    markets,
+    name => (
+      name,
+      Market {
+        approved: pick(edit rng, versions),
+        tables: [random_table(edit rng, "first"), random_table(edit rng, "second")],
+      },
+    ),
+  )
+  Records {
+    kinds: Set.of(kinds),
+    attributes: Set.of(attributes),
+    functions: Set.of(functions),
+    designs,
+    tests,
+    markets: by_market,
+  }
+}
+
+// The model
+
+data Difference {
+  part: Name,
+  attribute: Name,
+  before: Value?,
+  after: Value?,
+  kinds: List<Name>,
+  functions: List<Name>,
+}
+
+fn look_up(version: Design, name: Name, attribute: Name) -> Value? {
+  part = try version.parts.get(name)
+  match attribute {
+    "kind" => :text(part.kind)
+    "affects" => :names(part.affects)
+    else => part.attributes.get(attribute)
+  }
+}
+
+// The part, and all that it affects in either design.
+fn downstream(part: Name, both: [Design]) -> Set<Name> {
+  var reached = Set<Name>.of([part])
+  for _ in parts {
+    for version in both {
+      for name, other in version.parts {
+        if reached.has(name) { reached.add_all(other.affects) }
+      }
+    }
+  }
+
+  reached
+}
+
+fn differences(from: Design, to: Design) -> List<Difference> {
+  parts
+    .flat_map(part => attributes.map(attribute => Difference {
+      part,
+      attribute,
+      before: look_up(from, part, attribute),
+      after: look_up(to, part, attribute),
+      kinds: kinds.filter(
+        kind => [from, to].any(version => look_up(version, part, "kind") == :text(kind))
+      ),
+      functions: functions.filter(function => downstream(part, [from, to]).has(function)),
+    }))
+    .filter(difference => difference.before != difference.after)
+}
+
+// What the row says of the difference, for one kind and one function.
+fn ruling(row: Row, difference: Difference, kind: Name, function: Name?) -> Outcome? {
+  action: Action = match (difference.before, difference.after) {
+    (none, _) => :added
+    (_, none) => :removed
+    else => :modified
+  }
+
+  if (row.kind else kind) != kind or (row.action else action) != action { return none }
+  if (row.attribute else difference.attribute) != difference.attribute { return none }
+  if (row.function else function) != function { return none }
+
+  range = row.size else return row.outcome
+  (some(:number(from)), some(:number(to))) =
+    (difference.before, difference.after) else return :specialist
+
+  // Floats are exact enough for these few whole numbers, and a move from 0 comes out as infinite.
+  moved = (F64(to) - F64(from)).abs()
+  amount = if range.unit == :percent { moved * 100.0 / F64(from).abs() } else { moved }
+  if range.direction == (if to > from { Direction.down } else { Direction.up }) { return none }
+  if amount <= F64(range.over) or (range.up_to is some(top) and amount > F64(top)) { return none }
+  row.outcome
+}
+
+// What the rows say, in one list for each kind and function.
+fn rulings(rows: [Row], difference: Difference) -> List<List<Outcome>> {
+  var affected = difference.functions.map(function => some(function))
+  if affected.is_empty() { affected.push(none) }
+  difference.kinds.flat_map(kind => {
+    affected.map(function => rows.filter_map(row => ruling(row, difference, kind, function)))
+  })
+}
+
+fn model_decision(market_tables: [Table], found: [Difference]) -> Decision {
+  var due = List<Outcome>()
+  for difference in found {
+    for said in rulings(market_tables.flat_map(each_table => each_table.rows), difference) {
+      if said.is_empty() { due.push(:specialist) } else { due += said }
+    }
+  }
+
+  for counted in market_tables {
+    count = found.count(difference => rulings(counted.rows, difference).any(said => said.size > 0))
+    for total in counted.totals {
+      if count >= total.at_least { due.push(total.outcome) }
+    }
+  }
+
+  var filing = Filing.nothing
+  if due.has(:document) { filing = :document }
+  if due.has(:notify) { filing = :notify }
+  if due.has(:seek_approval) { filing = :seek_approval }
+  if due.has(:specialist) { :specialist(filing) } else { :settled(filing) }
+}
+
+fn model_stale_tests(
+  supplied: Records,
+  market: Name,
+  proposed: Design,
+) -> List<(Name, List<Name>)> {
+  supplied.tests.filter_map(completed => {
+    if completed.markets is some(named) and not named.has(market) { return none }
+    tested = supplied.designs[completed.version]
+    spoilers = parts.filter(part => {
+      tested.parts.get(part) != proposed.parts.get(part)
+        and completed.covers.any(target => downstream(part, [tested, proposed]).has(target))
+    })
+
+    if spoilers.is_empty() { none } else { (completed.name, spoilers) }
+  })
+}
+
+fn expect_as_in_model(supplied: Records, assessment: Assessment, proposed: Design) {
+  market = supplied.markets[assessment.market]
+  expected = differences(supplied.designs[market.approved], proposed)
+  expect assessment.review.decision == model_decision(market.tables, expected)
+  expect expected == assessment.review.findings.map(finding => Difference {
+    part: finding.impact.change.place.part,
+    attribute: finding.impact.change.place.attribute,
+    before: finding.impact.change.before,
+    after: finding.impact.change.after,
+    kinds: finding.impact.kinds.sorted(),
+    functions: finding.impact.functions,
+  })
+
+  expect assessment.stale_tests.map(stale => (stale.completed.name, stale.changed_parts))
+    == model_stale_tests(supplied, assessment.market, proposed)
+}
+
+test "every market's assessment matches the model" (seed: u32) {
+  supplied = random_records(seed)
+  for version, proposed in supplied.designs {
+    assessments = Dossier(supplied).assess(version)
+    expect assessments.map(assessment => assessment.market) == markets
+    for assessment in assessments { expect_as_in_model(supplied, assessment, proposed) }
+  }
+}
+
+test "a maker who goes step by step files at least as much as one who goes at once" (seed: u32) {
+  var supplied = random_records(seed)
+  supplied.markets["US"].approved = "A"
+  combined = Dossier(supplied).assess("D")[0].review.decision.least_filing()
+
+  var filed = List<Filing>()
+  for step in ["B", "C", "D"] {
+    filing = Dossier(supplied).assess(step)[0].review.decision.least_filing()
+    if filing == :seek_approval { supplied.markets["US"].approved = step }
+    filed.push(filing)
+  }
+
+  expect filed.has(combined) or filed.has(:seek_approval)
+}
