@@ -234,6 +234,10 @@ fn expect_as_in_model(supplied: Records, assessment: Assessment, proposed: Desig
   market = supplied.markets[assessment.market]
   expected = differences(supplied.designs[market.approved], proposed)
   expect assessment.review.decision == model_decision(market.tables, expected)
+
+  without_totals = market.tables.map(each_table => Table { ..each_table, totals: [] })
+  expect assessment.review.findings.map(finding => finding.decision)
+    == expected.map(difference => model_decision(without_totals, [difference]))
   expect expected == assessment.review.findings.map(finding => Difference {
     part: finding.impact.change.place.part,
     attribute: finding.impact.change.place.attribute,
@@ -247,13 +251,21 @@ fn expect_as_in_model(supplied: Records, assessment: Assessment, proposed: Desig
     == model_stale_tests(supplied, assessment.market, proposed)
 }
 
-test "every market's assessment matches the model" (seed: u32) {
-  supplied = random_records(seed)
+fn expect_all_as_in_model(supplied: Records) {
   for version, proposed in supplied.designs {
     assessments = Dossier(supplied).assess(version)
     expect assessments.map(assessment => assessment.market) == markets
     for assessment in assessments { expect_as_in_model(supplied, assessment, proposed) }
   }
+}
+
+test "every market's assessment matches the model" (seed: u32) {
+  expect_all_as_in_model(random_records(seed))
+}
+
+// Few devices have a change that lands just on a row's limit, so this tries many.
+test "a long run of devices matches the model" {
+  for seed in 0..2000 { expect_all_as_in_model(random_records(u32(seed))) }
 }
 
 test "a maker who goes step by step files at least as much as one who goes at once" (seed: u32) {
