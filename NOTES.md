@@ -22,3 +22,25 @@
 5. We're never told to file less than a row of the market's tables requires.
 6. A change is followed to every function that it affects, however many parts lie between.
 7. A test is never left standing after something that it depends on has changed.
+
+## Other rules
+
+- The links of both designs are followed, even in a chain that takes some from each. So deleting a
+  link doesn't hide a change.
+- A part whose kind changed is judged as both kinds, and each needs a row.
+- A part that's added or removed is listed as a change to each of its attributes, its `kind` and its
+  `affects`, and each counts toward a total. A renamed part or attribute is one removed and one added.
+- A change that was made and then undone is no change.
+- If a row has a `size` and its other conditions hold, but the attribute was added, removed or isn't
+  a number, the change goes to a specialist. Give the row `"action": "modified"` to leave additions
+  and removals to other rows.
+- A percentage is of the approved value, and any move away from 0 is over every percentage.
+- Numbers are exact, with up to 6 decimal places, and up to about 9.2 trillion either side of 0.
+  Others are refused, and never rounded. Units aren't converted, so put them in the attribute's name.
+- Names and texts are compared exactly, including their case. 1.2 and 1.20 are the same number.
+- Versions have no order. Proposing one that's older than a market's approved version is a change.
+- A test that no longer applies is listed even if a later test replaces it, or the market has nothing
+  to file. It doesn't alter the decision.
+- A mistake anywhere in the records stops the whole check, even if it's in a version that isn't used.
+  Records need at least one market, a market's tables need different names, and a part can't share a
+  function's name.
