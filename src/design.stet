@@ -54,7 +54,6 @@ fn Part.add_places(self, name: Name, edit places: Set<Place>) {
   places.add(Place { part: name, attribute: "kind" })
   places.add(Place { part: name, attribute: "affects" })
   for attribute, _ in @attributes {
-    invariant every place in old places { places.has(place) }
     invariant every place: Place {
       if place.part == name and @value(place.attribute) is not none {
         places.has(place) or _rest.has(place.attribute)

@@ -50,14 +50,7 @@ fn Sources.add_part(edit self, name: Name, targets: Set<Name>) {
     if (old self).has(from, to) { @has(from, to) }
   }
 
-  for target in targets {
-    invariant every to in targets { _rest.has(to) or @has(name, to) }
-    invariant every from: Name, to: Name {
-      if (old self).has(from, to) { @has(from, to) }
-    }
-
-    @add(name, target)
-  }
+  for target in targets { @add(name, target) }
 }
 
 fn Sources.add_design(edit self, design: Design) {
@@ -72,10 +65,6 @@ fn Sources.add_design(edit self, design: Design) {
   for name, part in design.parts {
     invariant every from: Name, to: Name {
       if has_link(design, from, to) { _rest.has(from) or @has(from, to) }
-    }
-
-    invariant every from: Name, to: Name {
-      if (old self).has(from, to) { @has(from, to) }
     }
 
     @add_part(name, part.affects)
