@@ -34,7 +34,21 @@ fn complain(exit_code: u8, message: Str) -> u8 {
   io.report(exit_code, "filing-check: {system.unquoted_line(message)}")
 }
 
+// Returns the exit code.
+fn print_report(output: Str) -> u8 {
+  claim if result == 0 { io.printed() == output.bytes } else { result == 3 }
+
+  // Other ways to print exit with a code of their own if the reader closes its end.
+  io.write_stdout(output) catch e {
+    return complain(lost_output, "the report is incomplete: {e}")
+  }
+
+  0
+}
+
 fn main() -> u8 {
+  claim if succeeds and result == 0 { print_report returned 0 or cli.report returned 0 }
+
   options = cli.read<Options>("filing-check") catch e { return cli.report(e) }
   input = io.reader_or_stdin(options.records.path()).read_all() catch e {
     return complain(unreadable_input, "{e}")
@@ -51,9 +65,5 @@ fn main() -> u8 {
     return bad_input
   }
 
-  io.with_stdout(add => add(output)) catch e {
-    return complain(lost_output, "the report is incomplete: {e}")
-  }
-
-  0
+  print_report(output)
 }
