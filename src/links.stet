@@ -3,6 +3,8 @@
 // The links of both designs count. Otherwise a change could be hidden by deleting its part's link,
 // and a part that was removed would seem to affect nothing.
 
+part proofs/links
+
 import graph
 import ./design { Design, Name }
 
@@ -10,21 +12,26 @@ spec fn has_link(design: Design, from: Name, to: Name) -> Bool {
   design.parts.get(from) is some(part) and part.affects.has(to)
 }
 
-// Whether each name in the chain directly affects the next, in one design or the other.
-spec fn is_chain(chain: [Name], before: Design, after: Design) -> Bool {
-  every i in 1..chain.size {
-    has_link(before, chain[i - 1], chain[i]) or has_link(after, chain[i - 1], chain[i])
-  }
+spec fn is_linked(from: Name, to: Name, before: Design, after: Design) -> Bool {
+  has_link(before, from, to) or has_link(after, from, to)
+}
+
+// Unlike a list in the code, a chain has no size limit, so a proof can always make one longer.
+spec data Chain { names: List<Name> }
+
+// Whether the chain goes from the part to the target, and each of its names directly affects the
+// next, in one design or the other.
+spec fn Chain.joins(self, part: Name, target: Name, before: Design, after: Design) -> Bool {
+  @names.size > 0
+    and @names[0] == part
+    and @names[@names.size - 1] == target
+    and every i in 1..@names.size { is_linked(@names[i - 1], @names[i], before, after) }
 }
 
 // Whether the part is the target, or affects it through any number of other parts.
 pub spec fn leads_to(part: Name, target: Name, before: Design, after: Design) -> Bool {
-  any chain: List<Name> {
-    chain.size > 0
-      and chain[0] == part
-      and chain[chain.size - 1] == target
-      and is_chain(chain, before, after)
-  }
+  opaque
+  any chain: Chain { chain.joins(part, target, before, after) }
 }
 
 // For each part or function, the parts that directly affect it. Links are kept backward, since
@@ -36,35 +43,37 @@ spec fn Sources.has(self, from: Name, to: Name) -> Bool {
 }
 
 fn Sources.add(edit self, source: Name, target: Name) {
-  claim @has(source, target)
   claim every from: Name, to: Name {
-    if (old self).has(from, to) { @has(from, to) }
+    @has(from, to) == ((old self).has(from, to) or (from == source and to == target))
   }
 
   @by_target.get_or_insert(target, []).push(source)
 }
 
 fn Sources.add_part(edit self, name: Name, targets: Set<Name>) {
-  claim every target in targets { @has(name, target) }
   claim every from: Name, to: Name {
-    if (old self).has(from, to) { @has(from, to) }
+    @has(from, to) == ((old self).has(from, to) or (from == name and targets.has(to)))
   }
 
-  for target in targets { @add(name, target) }
+  for target in targets {
+    invariant every from: Name, to: Name {
+      @has(from, to)
+        == ((old self).has(from, to) or (from == name and targets.has(to) and not _rest.has(to)))
+    }
+
+    @add(name, target)
+  }
 }
 
 fn Sources.add_design(edit self, design: Design) {
   claim every from: Name, to: Name {
-    if has_link(design, from, to) { @has(from, to) }
-  }
-
-  claim every from: Name, to: Name {
-    if (old self).has(from, to) { @has(from, to) }
+    @has(from, to) == ((old self).has(from, to) or has_link(design, from, to))
   }
 
   for name, part in design.parts {
     invariant every from: Name, to: Name {
-      if has_link(design, from, to) { _rest.has(from) or @has(from, to) }
+      @has(from, to)
+        == ((old self).has(from, to) or (has_link(design, from, to) and not _rest.has(from)))
     }
 
     @add_part(name, part.affects)
@@ -79,7 +88,7 @@ pub type Links {
   sources: Sources,
 }
   claim every from: Name, to: Name {
-    if has_link(@before, from, to) or has_link(@after, from, to) { @sources.has(from, to) }
+    @sources.has(from, to) == is_linked(from, to, @before, @after)
   }
 
 pub fn Links.new(before: Design, after: Design) -> Links {
@@ -97,39 +106,24 @@ pub fn Links.upstream(self, targets: [Name]) -> Set<Name> {
     if targets.has(target) and leads_to(part, target, @before, @after) { result.has(part) }
   }
 
+  claim every part in result {
+    any target in targets { leads_to(part, target, @before, @after) }
+  }
+
   found = graph.reachable(targets, target => @sources.of(target))
   prove is_closed(found, @before, @after)
-  prove every chain: List<Name> {
-    if chain.size > 0 and is_chain(chain, @before, @after) and found.has(chain[chain.size - 1]) {
-      found.has(chain[0])
-    }
+  prove every chain: Chain, part: Name, target: Name {
+    if chain.joins(part, target, @before, @after) and found.has(target) { found.has(part) }
   } by {
-    holds_whole_chain(found, chain, 0, @before, @after)
+    holds_whole_chain(found, chain, 0, part, target, @before, @after)
+  }
+
+  prove is_in_link_order(found.keys(), targets, @before, @after)
+  prove every at, part in found.keys() {
+    any target in targets { leads_to(part, target, @before, @after) }
+  } by {
+    leads_to_a_target(found.keys(), at, targets, @before, @after)
   }
 
   found
-}
-
-// Whether the set has every part that directly affects something in it.
-spec fn is_closed(names: Set<Name>, before: Design, after: Design) -> Bool {
-  every from: Name, to: Name {
-    if names.has(to) and (has_link(before, from, to) or has_link(after, from, to)) {
-      names.has(from)
-    }
-  }
-}
-
-proof fn holds_whole_chain(
-  names: Set<Name>,
-  chain: [Name],
-  at: Int,
-  before: Design,
-  after: Design,
-) {
-  require is_closed(names, before, after), is_chain(chain, before, after)
-  require 0 <= at < chain.size, names.has(chain[chain.size - 1])
-  claim names.has(chain[at])
-  decreases chain.size - at
-
-  if at < chain.size - 1 { holds_whole_chain(names, chain, at + 1, before, after) }
 }

@@ -4,7 +4,7 @@
 
 import ./decision { Decision, Outcome, strictest }
 import ./design { Design, Name, lists_each_change_once }
-import ./impact { Impact, is_fully_traced, trace_changes }
+import ./impact { Impact, is_exactly_traced, trace_changes }
 import ./tables { Reason, Table, Total, calls_for, classify }
 
 // One changed attribute, and what it would require by itself.
@@ -69,7 +69,7 @@ pub fn review(
     proposed,
   )
   claim every finding in result.findings {
-    is_fully_traced(finding.impact, approved, proposed, functions)
+    is_exactly_traced(finding.impact, approved, proposed, functions)
   }
 
   claim every finding in result.findings { finding.follows(market_tables) }
