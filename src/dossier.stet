@@ -60,6 +60,19 @@ pub fn Dossier.assess(self, version: Str) -> List<Assessment> fails UnknownVersi
     }
   }
 
+  claim if succeeds {
+    every assessment in result {
+      every stale in assessment.stale_tests {
+        @records.tests.has(stale.completed)
+          and stale.completed.is_used_in(assessment.market)
+          and stale.is_justified(
+            @records.designs[stale.completed.version],
+            @records.designs[version],
+          )
+      }
+    }
+  }
+
   proposed = @records.designs.get(version) else fail UnknownVersion { version }
   stale = stale_tests(@records.tests, @records.designs, proposed)
   @records.markets.keys().map(name => @assess_market(name, proposed, stale))
@@ -71,6 +84,8 @@ fn Dossier.assess_market(self, name: Name, proposed: Design, stale: [StaleTest])
   claim every found in stale {
     if found.completed.is_used_in(name) { result.stale_tests.has(found) }
   }
+
+  claim every found in result.stale_tests { stale.has(found) and found.completed.is_used_in(name) }
 
   market = @records.markets[name]
   approved = @records.designs[market.approved]

@@ -19,27 +19,57 @@ pub data CompletedTest {
 pub CompletedTest is Json
 
 pub fn CompletedTest.is_used_in(self, market: Name) -> Bool {
+  claim result == (@markets is none or (@markets is some(named) and named.has(market)))
+
   if @markets is some(markets) { markets.has(market) } else { true }
 }
 
 // `changed_parts` are those that lead to what the test covers.
 pub data StaleTest { completed: CompletedTest, changed_parts: List<Name> }
 
+spec fn has_changed(part: Name, tested: Design, proposed: Design) -> Bool {
+  any place: Place {
+    place.part == part and tested.value(place) != proposed.value(place)
+  }
+}
+
+// Whether the part has changed, and leads to something that the test covers.
+spec fn spoils(part: Name, completed: CompletedTest, tested: Design, proposed: Design) -> Bool {
+  opaque
+  has_changed(part, tested, proposed)
+    and any target in completed.covers { leads_to(part, target, tested, proposed) }
+}
+
 // Whether anything that the test depends on differs between the two designs.
 pub spec fn is_outdated(completed: CompletedTest, tested: Design, proposed: Design) -> Bool {
-  any place: Place, target: Name {
-    tested.value(place) != proposed.value(place)
-      and completed.covers.has(target)
-      and leads_to(place.part, target, tested, proposed)
+  any part: Name { spoils(part, completed, tested, proposed) }
+}
+
+// Whether the test is outdated, and is blamed on just the parts that spoil it.
+pub spec fn StaleTest.is_justified(self, tested: Design, proposed: Design) -> Bool {
+  is_outdated(@completed, tested, proposed) and every part: Name {
+    @changed_parts.has(part) == spoils(part, @completed, tested, proposed)
   }
 }
 
 fn changed_parts(tested: Design, proposed: Design) -> Set<Name> {
-  claim every place: Place {
-    if tested.value(place) != proposed.value(place) { result.has(place.part) }
-  }
+  claim every part: Name { result.has(part) == has_changed(part, tested, proposed) }
 
   Set.of(design.changes(tested, proposed).map(change => change.place.part))
+}
+
+fn spoilers(completed: CompletedTest, changed: Set<Name>, both: Links) -> List<Name> {
+  proved require every part: Name {
+    changed.has(part) == has_changed(part, both.before, both.after)
+  }
+
+  claim every part: Name {
+    result.has(part) == spoils(part, completed, both.before, both.after)
+  }
+
+  claim result.is_empty() == not is_outdated(completed, both.before, both.after)
+
+  changed.intersection(both.upstream(completed.covers)).keys()
 }
 
 // Returns the tests that no longer apply, among some that all ran on the `tested` design.
@@ -50,13 +80,14 @@ fn stale_among(tests: [CompletedTest], tested: Design, proposed: Design) -> List
     }
   }
 
+  claim every stale in result {
+    tests.has(stale.completed) and stale.is_justified(tested, proposed)
+  }
+
   both = Links(tested, proposed)
   changed = changed_parts(tested, proposed)
   tests
-    .map(completed => StaleTest {
-      completed,
-      changed_parts: changed.intersection(both.upstream(completed.covers)).keys(),
-    })
+    .map(completed => StaleTest { completed, changed_parts: spoilers(completed, changed, both) })
     .filter(stale => not stale.changed_parts.is_empty())
 }
 
@@ -73,6 +104,10 @@ pub fn stale_tests(
     }
   }
 
+  claim every stale in result {
+    tests.has(stale.completed) and stale.is_justified(designs[stale.completed.version], proposed)
+  }
+
   var found = List<StaleTest>()
   for version, tested in designs {
     invariant every completed in tests {
@@ -80,6 +115,10 @@ pub fn stale_tests(
           and is_outdated(completed, designs[completed.version], proposed) {
         found.any(stale => stale.completed == completed)
       }
+    }
+
+    invariant every stale in found {
+      tests.has(stale.completed) and stale.is_justified(designs[stale.completed.version], proposed)
     }
 
     ran_on_it = tests.filter(completed => completed.version == version)
