@@ -7,8 +7,7 @@ import ./review { Review, review }
 
 // Records that have no mistakes.
 pub type Dossier { pub readonly records: Records }
-  where records.markets.all((_, market) => records.designs.has(market.approved))
-    and records.tests.all(completed => records.designs.has(completed.version))
+  claim @records.is_sound()
 
 pub data BadRecords { mistakes: List<Mistake> }
 pub data UnknownVersion { version: Text }
@@ -16,6 +15,7 @@ pub data UnknownVersion { version: Text }
 pub data Assessment { market: Name, approved: Name, review: Review, stale_tests: List<StaleTest> }
 
 pub fn Dossier.new(take records: Records) -> Dossier fails BadRecords {
+  claim succeeds == (old records).is_sound()
   claim if succeeds { identical(result.records, old records) }
 
   mistakes = records.mistakes()

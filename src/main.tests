@@ -57,6 +57,23 @@ test "bad input prints each mistake and no decision" with scenarios {
   })
 }
 
+test "a field that is misspelled or given twice is refused, and not dropped" with scenarios {
+  (right, wrong) = each(
+    (`"totals"`, `"total"`),
+    (`"tests"`, `"test"`),
+    (`"over"`, `"above"`),
+    (`"Japan"`, `"US"`),
+    (`"B": {`, `"A": {`),
+    (`"carton": {`, `"strip port": {`),
+    (`"outcome": "seek_approval"`, `"outcome": "seek_approval", "outcome": "document"`),
+  )
+  with_tool(() => {
+    ended = run_command("- C", input: sample.replace(right, wrong))
+    expect ended is CommandResult { exit_code: 1, stdout: "", .. }
+    expect ended.stderr.contains("isn't allowed here") or ended.stderr.contains("appears twice")
+  })
+}
+
 test "a missing file or argument exits with 2" with scenarios {
   with_tool(() => {
     expect run_command("x C")

@@ -4,7 +4,7 @@
 // otherwise never apply, and nobody would notice.
 
 import json { Json }
-import ./design { Design, Name, Part }
+import ./design { Design, Name, Part, Value }
 import ./evidence { CompletedTest }
 import ./tables { Row, Table }
 
@@ -29,6 +29,8 @@ pub data Mistake { path: Text, message: Text }
 
 type Mistakes { found: List<Mistake> = [] }
 
+spec fn Mistakes.is_empty(self) -> Bool { @found.size == 0 }
+
 fn Mistakes.add(edit self, path: Str, message: Str) { @found.push(Mistake { path, message }) }
 
 fn Mistakes.add_unknown(edit self, path: Str, what: Str, name: Str) {
@@ -36,24 +38,64 @@ fn Mistakes.add_unknown(edit self, path: Str, what: Str, name: Str) {
 }
 
 pub fn Records.mistakes(self) -> List<Mistake> {
+  claim result.is_empty() == @is_sound()
+
   var mistakes = Mistakes {}
   for version, each_design in @designs {
-    for name, part in each_design.parts {
-      path = "designs.{version}.parts.{name}"
-      if @functions.has(name) { mistakes.add(path, "a function has the same name") }
-      @check_part(part, each_design, path, edit mistakes)
-    }
+    invariant mistakes.is_empty()
+      == every other, checked in @designs { _rest.has(other) or @is_sound_design(checked) }
+
+    @check_design(each_design, "designs.{version}", edit mistakes)
   }
 
-  for index, completed in @tests { @check_test(completed, "tests[{index}]", edit mistakes) }
-  for name, market in @markets { @check_market(market, "markets.{name}", edit mistakes) }
+  spec designs_are_sound = mistakes.is_empty()
+  for index, completed in @tests {
+    invariant mistakes.is_empty()
+      == (designs_are_sound and every checked in @tests[..index] { @is_sound_test(checked) })
+
+    @check_test(completed, "tests[{index}]", edit mistakes)
+  }
+
+  spec was_empty = mistakes.is_empty()
+  for name, market in @markets {
+    invariant mistakes.is_empty()
+      == (was_empty
+        and every other, checked in @markets { _rest.has(other) or @is_sound_market(checked) })
+
+    @check_market(market, "markets.{name}", edit mistakes)
+  }
+
   mistakes.found
 }
 
+fn Records.check_design(self, checked: Design, path: Str, edit mistakes: Mistakes) {
+  claim mistakes.is_empty() == ((old mistakes).is_empty() and @is_sound_design(checked))
+
+  for name, part in checked.parts {
+    invariant mistakes.is_empty()
+      == ((old mistakes).is_empty() and every other, done in checked.parts {
+        _rest.has(other) or (not @functions.has(other) and @is_sound_part(done, checked))
+      })
+
+    part_path = "{path}.parts.{name}"
+    if @functions.has(name) { mistakes.add(part_path, "a function has the same name") }
+    @check_part(part, checked, part_path, edit mistakes)
+  }
+}
+
 fn Records.check_part(self, part: Part, within: Design, path: Str, edit mistakes: Mistakes) {
+  claim mistakes.is_empty() == ((old mistakes).is_empty() and @is_sound_part(part, within))
+
   if not @kinds.has(part.kind) { mistakes.add_unknown(path, "kind", part.kind) }
-  for target in part.affects { @check_target(target, within, path, edit mistakes) }
+  @check_targets(part.affects.keys(), within, path, edit mistakes)
+
+  spec was_empty = mistakes.is_empty()
   for attribute, value in part.attributes {
+    invariant mistakes.is_empty()
+      == (was_empty and every other, done in part.attributes {
+        _rest.has(other) or @is_sound_attribute(other, done)
+      })
+
     if not @attributes.has(attribute) { mistakes.add_unknown(path, "attribute", attribute) }
 
     // A list is read as a set, so a change to its order would be missed.
@@ -63,15 +105,28 @@ fn Records.check_part(self, part: Part, within: Design, path: Str, edit mistakes
   }
 }
 
-fn Records.check_target(self, target: Name, within: Design, path: Str, edit mistakes: Mistakes) {
-  if not @functions.has(target) and not within.parts.has(target) {
-    mistakes.add_unknown(path, "function, or part of that version,", target)
+fn Records.check_targets(
+  self,
+  targets: [Name],
+  within: Design,
+  path: Str,
+  edit mistakes: Mistakes,
+) {
+  claim mistakes.is_empty()
+    == ((old mistakes).is_empty() and every target in targets { @is_target(target, within) })
+
+  for target in targets {
+    if not @functions.has(target) and not within.parts.has(target) {
+      mistakes.add_unknown(path, "function, or part of that version,", target)
+    }
   }
 }
 
 fn Records.check_test(self, completed: CompletedTest, path: Str, edit mistakes: Mistakes) {
+  claim mistakes.is_empty() == ((old mistakes).is_empty() and @is_sound_test(completed))
+
   if @designs.get(completed.version) is some(tested) {
-    for target in completed.covers { @check_target(target, tested, path, edit mistakes) }
+    @check_targets(completed.covers, tested, path, edit mistakes)
   } else {
     mistakes.add_unknown(path, "version", completed.version)
   }
@@ -84,22 +139,39 @@ fn Records.check_test(self, completed: CompletedTest, path: Str, edit mistakes: 
 }
 
 fn Records.check_market(self, market: Market, path: Str, edit mistakes: Mistakes) {
+  claim mistakes.is_empty() == ((old mistakes).is_empty() and @is_sound_market(market))
+
   if not @designs.has(market.approved) { mistakes.add_unknown(path, "version", market.approved) }
 
+  spec was_empty = mistakes.is_empty()
   var names = Set<Name>()
-  for table_index, each_table in market.tables {
-    table_path = "{path}.tables[{table_index}]"
+  for index, each_table in market.tables {
+    invariant every name: Name {
+      names.has(name) == any at in 0..index { market.tables[at].name == name }
+    }
+
+    invariant mistakes.is_empty()
+      == (was_empty and every at in 0..index { @is_sound_table(market.tables, at) })
+
+    table_path = "{path}.tables[{index}]"
     if not names.add(each_table.name) {
       mistakes.add(table_path, "another table has the same name")
     }
 
-    for index, row in each_table.rows {
-      @check_row(row, "{table_path}.rows[{index}]", edit mistakes)
-    }
+    @check_rows(each_table.rows, table_path, edit mistakes)
   }
 }
 
+fn Records.check_rows(self, rows: [Row], path: Str, edit mistakes: Mistakes) {
+  claim mistakes.is_empty()
+    == ((old mistakes).is_empty() and every row in rows { @is_sound_row(row) })
+
+  for index, row in rows { @check_row(row, "{path}.rows[{index}]", edit mistakes) }
+}
+
 fn Records.check_row(self, row: Row, path: Str, edit mistakes: Mistakes) {
+  claim mistakes.is_empty() == ((old mistakes).is_empty() and @is_sound_row(row))
+
   if row.kind is some(kind) and not @kinds.has(kind) { mistakes.add_unknown(path, "kind", kind) }
   if row.function is some(function) and not @functions.has(function) {
     mistakes.add_unknown(path, "function", function)
@@ -110,4 +182,59 @@ fn Records.check_row(self, row: Row, path: Str, edit mistakes: Mistakes) {
       and not design.built_in_attributes.has(attribute) {
     mistakes.add_unknown(path, "attribute", attribute)
   }
+}
+
+// What it means to have no mistakes, for the claims.
+
+pub spec fn Records.is_sound(self) -> Bool {
+  (every _, each_design in @designs { @is_sound_design(each_design) })
+    and (every completed in @tests { @is_sound_test(completed) })
+    and every _, market in @markets { @is_sound_market(market) }
+}
+
+spec fn Records.is_sound_design(self, each_design: Design) -> Bool {
+  every name, part in each_design.parts {
+    not @functions.has(name) and @is_sound_part(part, each_design)
+  }
+}
+
+spec fn Records.is_sound_part(self, part: Part, within: Design) -> Bool {
+  @kinds.has(part.kind)
+    and (every target in part.affects { @is_target(target, within) })
+    and every attribute, value in part.attributes { @is_sound_attribute(attribute, value) }
+}
+
+spec fn Records.is_target(self, name: Name, within: Design) -> Bool {
+  @functions.has(name) or within.parts.has(name)
+}
+
+spec fn Records.is_sound_attribute(self, attribute: Name, value: Value) -> Bool {
+  @attributes.has(attribute) and value is :number(_) | :text(_)
+}
+
+spec fn Records.is_sound_test(self, completed: CompletedTest) -> Bool {
+  @designs.get(completed.version) is some(tested)
+    and (every target in completed.covers { @is_target(target, tested) })
+    and if completed.markets is some(markets) {
+      every market in markets { @markets.has(market) }
+    }
+}
+
+spec fn Records.is_sound_market(self, market: Market) -> Bool {
+  @designs.has(market.approved)
+    and every at in 0..market.tables.size { @is_sound_table(market.tables, at) }
+}
+
+spec fn Records.is_sound_table(self, market_tables: [Table], at: Int) -> Bool {
+  market_tables.get(at) is some(checked)
+    and (every earlier in 0..at { market_tables[earlier].name != checked.name })
+    and every row in checked.rows { @is_sound_row(row) }
+}
+
+spec fn Records.is_sound_row(self, row: Row) -> Bool {
+  (if row.kind is some(kind) { @kinds.has(kind) })
+    and (if row.function is some(function) { @functions.has(function) })
+    and if row.attribute is some(attribute) {
+      @attributes.has(attribute) or attribute == "kind" or attribute == "affects"
+    }
 }

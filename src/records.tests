@@ -1,11 +1,15 @@
 import ./helpers { sample }
 
+fn mistakes_in(records_json: Str) -> List<Text> {
+  json.decode_strict<Records>(records_json)
+    .mistakes()
+    .map(mistake => "{mistake.path}: {mistake.message}")
+}
+
 // Returns the mistakes in the sample, after its first `right` is replaced with `wrong`.
 fn mistakes_after(right: Str, wrong: Str) -> List<Text> {
   (start, some(rest)) = sample.cut_text(right) else panic("the sample has that text")
-  json.decode_strict<Records>("{start}{wrong}{rest}")
-    .mistakes()
-    .map(mistake => "{mistake.path}: {mistake.message}")
+  mistakes_in("{start}{wrong}{rest}")
 }
 
 expect json.decode_strict<Records>(sample).mistakes().is_empty()
@@ -46,6 +50,31 @@ test "a market's mistakes are found" {
     ]
   expect mistakes_after(`"function": "measure glucose"`, `"function": "measure"`)
     == [`markets.US.tables[0].rows[2]: there is no function named "measure"`]
+}
+
+test "mistakes are found in every design, and in every market's rows" {
+  expect mistakes_in(sample.replace(`"kind": "software"`, `"kind": "code"`)) == [
+    `designs.A.parts.display driver: there is no kind named "code"`,
+    `designs.B.parts.display driver: there is no kind named "code"`,
+    `designs.C.parts.display driver: there is no kind named "code"`,
+    `markets.EU.tables[0].rows[2]: there is no kind named "code"`,
+  ]
+  expect mistakes_after(`{"kind": "hardware", "outcome"`, `{"kind": "hardwear", "outcome"`)
+    == [`markets.Japan.tables[0].rows[0]: there is no kind named "hardwear"`]
+}
+
+test "a name that is misspelled in any one place is found" {
+  name = each("hardware", "label", "material", "wall_mm", "font", "measure glucose", "show result")
+  pieces = sample.split_text(json.quote(name)).list()
+  expect pieces.size > 2
+
+  // The first mention declares the name.
+  for at in 2..pieces.size {
+    start = pieces[..at].join(json.quote(name))
+    rest = pieces[at..].join(json.quote(name))
+    found = mistakes_in("{start}\"typo\"{rest}")
+    expect found.size == 1 and found[0].ends_with(`named "typo"`)
+  }
 }
 
 test "a row may name a built-in attribute" {
