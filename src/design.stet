@@ -102,3 +102,23 @@ pub fn changes(before: Design, after: Design) -> List<Change> {
   found.sort_by(change => (change.place.part[..], change.place.attribute[..]))
   found
 }
+
+// Nothing about a part is hidden from `Design.value`, which the code and the claims both use.
+pub proof fn some_attribute_differs(before: Design, after: Design, part: Name) {
+  require before.parts.get(part) != after.parts.get(part)
+  claim any place: Place {
+    place.part == part and before.value(place) != after.value(place)
+  }
+
+  kind = Place { part, attribute: "kind" }
+  affects = Place { part, attribute: "affects" }
+  if before.value(kind) != after.value(kind) or before.value(affects) != after.value(affects) {
+    return
+  }
+
+  prove every attribute: Name {
+    if before.parts[part].attributes.get(attribute) != after.parts[part].attributes.get(attribute) {
+      before.value(Place { part, attribute }) != after.value(Place { part, attribute })
+    }
+  }
+}

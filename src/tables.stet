@@ -203,3 +203,11 @@ pub spec fn calls_for(tables: [Table], impact: Impact, outcome: Outcome) -> Bool
 pub spec fn gives(reasons: [Reason], outcome: Outcome) -> Bool {
   any reason in reasons { reason.outcome() == outcome }
 }
+
+pub proof fn no_row_leaves_a_gap(tables: [Table], impact: Impact) {
+  claim (any each_table in tables {
+    any row in each_table.rows { meets(impact, row) }
+  }) or is_unclassified(tables, impact)
+
+  prove is_in(impact, Situation { kind: impact.kinds[0], function: impact.functions.first() })
+}
