@@ -7,8 +7,9 @@ import ./design { Design, Name, Number, Part, Value }
 import ./dossier { Assessment, Dossier }
 import ./evidence { CompletedTest }
 import ./records { Market, Records }
+import ./review { ReachedTotal }
 import ./size { Direction, Limit, SizeRange, Unit }
-import ./tables { Action, Row, Table, Total }
+import ./tables { Action, Citation, Reason, Row, Situation, Table, Total }
 
 // Parts and attributes are in the order that a review lists them.
 const parts: List<Name> = ["board", "chip", "port", "screen"]
@@ -71,7 +72,7 @@ fn random_table(edit rng: Rng, name: Name) -> Table {
     outcome: pick(edit rng, Outcome.all),
   })
 
-  totals = List.filled_by(rng.below(2), _ => Total {
+  totals = List.filled_by(rng.below(3), _ => Total {
     at_least: 1 + rng.below(4),
     outcome: pick(edit rng, Outcome.all),
   })
@@ -182,27 +183,63 @@ fn ruling(row: Row, difference: Difference, kind: Name, function: Name?) -> Outc
   row.outcome
 }
 
-// What the rows say, in one list for each kind and function.
-fn rulings(rows: [Row], difference: Difference) -> List<List<Outcome>> {
+fn situations(difference: Difference) -> List<Situation> {
   var affected = difference.functions.map(function => some(function))
   if affected.is_empty() { affected.push(none) }
-  difference.kinds.flat_map(kind => {
-    affected.map(function => rows.filter_map(row => ruling(row, difference, kind, function)))
-  })
+  difference.kinds.flat_map(kind => affected.map(function => Situation { kind, function }))
 }
 
-fn model_decision(market_tables: [Table], found: [Difference]) -> Decision {
-  var due = List<Outcome>()
-  for difference in found {
-    for said in rulings(market_tables.flat_map(each_table => each_table.rows), difference) {
-      if said.is_empty() { due.push(:specialist) } else { due += said }
+// What the rows say, in one list for each kind and function.
+fn rulings(rows: [Row], difference: Difference) -> List<List<Outcome>> {
+  situations(difference).map(
+    situation => rows.filter_map(row => ruling(row, difference, situation.kind, situation.function))
+  )
+}
+
+fn model_reasons(market_tables: [Table], difference: Difference) -> List<Reason> {
+  is_measurable = (difference.before, difference.after) is (some(:number(_)), some(:number(_)))
+  var reasons = List<Reason>()
+  for each_table in market_tables {
+    for number in 1..=each_table.rows.size {
+      row = each_table.rows[number - 1]
+      if rulings([row], difference).all(said => said.is_empty()) { continue }
+      citation = Citation { table: each_table.name, row: number }
+      reasons.push(
+        if row.size is none or is_measurable {
+          :row(citation, row.outcome)
+        } else {
+          :unmeasurable(citation)
+        }
+      )
     }
   }
 
+  for at, said in rulings(market_tables.flat_map(each_table => each_table.rows), difference) {
+    if said.is_empty() { reasons.push(:no_row(situations(difference)[at])) }
+  }
+
+  reasons
+}
+
+fn model_totals(market_tables: [Table], found: [Difference]) -> List<ReachedTotal> {
+  var reached = List<ReachedTotal>()
   for counted in market_tables {
     count = found.count(difference => rulings(counted.rows, difference).any(said => said.size > 0))
     for total in counted.totals {
-      if count >= total.at_least { due.push(total.outcome) }
+      if count >= total.at_least {
+        reached.push(ReachedTotal { table: counted.name, changes: count, total })
+      }
+    }
+  }
+
+  reached
+}
+
+fn model_decision(market_tables: [Table], found: [Difference]) -> Decision {
+  var due = model_totals(market_tables, found).map(reached => reached.total.outcome)
+  for difference in found {
+    for said in rulings(market_tables.flat_map(each_table => each_table.rows), difference) {
+      if said.is_empty() { due.push(:specialist) } else { due += said }
     }
   }
 
@@ -246,6 +283,13 @@ fn expect_as_in_model(supplied: Records, assessment: Assessment, proposed: Desig
     kinds: finding.impact.kinds.sorted(),
     functions: finding.impact.functions,
   })
+
+  expect assessment.review.totals == model_totals(market.tables, expected)
+  for at, finding in assessment.review.findings {
+    // The model lists a part's two kinds in another order.
+    reasons = model_reasons(market.tables, expected[at])
+    expect finding.reasons.size == reasons.size and Set.of(finding.reasons) == Set.of(reasons)
+  }
 
   expect assessment.stale_tests.map(stale => (stale.completed.name, stale.changed_parts))
     == model_stale_tests(supplied, assessment.market, proposed)
