@@ -1,116 +1,14 @@
-// Compares the library with a slow model, on random devices that are small enough for their parts,
-// rows and tests to meet often. The model uses the library's types, and none of its logic.
+// Compares the library with a slow model, on random devices. The model uses the library's types,
+// and none of its logic.
 
-import random { Rng }
 import ./decision { Decision, Filing, Outcome }
-import ./design { Design, Name, Number, Part, Value }
+import ./design { Design, Name, Value }
+import ./devices { attributes, functions, kinds, markets, parts, random_records }
 import ./dossier { Assessment, Dossier }
-import ./evidence { CompletedTest }
-import ./records { Market, Records }
+import ./records { Records }
 import ./review { ReachedTotal }
-import ./size { Direction, Limit, SizeRange, Unit }
-import ./tables { Action, Citation, Reason, Row, Situation, Table, Total }
-
-// Parts and attributes are in the order that a review lists them.
-const parts: List<Name> = ["board", "chip", "port", "screen"]
-const attributes: List<Name> = ["affects", "kind", "material", "width"]
-const kinds: List<Name> = ["hardware", "software"]
-const functions: List<Name> = ["measure", "display"]
-const versions: List<Name> = ["A", "B", "C", "D"]
-const markets: List<Name> = ["US", "EU"]
-
-// Random records
-
-fn pick<T: Copy + Owned>(edit rng: Rng, choices: [T]) -> T { choices[rng.below(choices.size)] }
-
-fn maybe<T: Copy + Owned>(edit rng: Rng, choices: [T]) -> T? {
-  if rng.below(3) == 0 { pick(edit rng, choices) } else { none }
-}
-
-fn random_edit(edit rng: Rng, edit version: Design) {
-  name = pick(edit rng, parts)
-  edit part = version.parts.get_or_insert(name, Part { kind: "hardware", affects: Set() })
-  match rng.below(12) {
-    0 => part.kind = pick(edit rng, kinds)
-    1 => part.attributes.swap_remove(pick(edit rng, attributes))
-    2 => part.attributes["material"] = :text(pick(edit rng, ["ABS", "PC"]))
-    3 => part.affects.clear()
-    4..=6 => part.affects.add(pick(edit rng, parts + functions))
-    7 => version.parts.swap_remove(name)
-    else => part.attributes["width"] = :number(Number(pick(edit rng, [-10, 0, 9, 10, 11, 12, 15])))
-  }
-}
-
-// Each version is the one before it with a few edits.
-fn random_designs(edit rng: Rng) -> Map<Name, Design> {
-  var designs = Map<Name, Design>(), current = Design { parts: Map() }
-  for _ in 0..30 { random_edit(edit rng, edit current) }
-  for version in versions {
-    for _ in 0..rng.below(4) { random_edit(edit rng, edit current) }
-    targets = current.parts.keys() + functions
-    for _, edit part in current.parts { part.affects.retain(target => targets.has(target)) }
-    designs[version] = current
-  }
-
-  designs
-}
-
-fn random_size(edit rng: Rng) -> SizeRange? {
-  unit = try maybe(edit rng, Unit.all)
-  over = pick(edit rng, [0, 1, 10])
-  up_to = maybe(edit rng, [over + 1, over + 10]).map(top => Limit(top))
-  SizeRange { unit, over: Limit(over), up_to, direction: maybe(edit rng, Direction.all) }
-}
-
-fn random_table(edit rng: Rng, name: Name) -> Table {
-  rows = List.filled_by(rng.below(5), _ => Row {
-    kind: maybe(edit rng, kinds),
-    attribute: maybe(edit rng, attributes),
-    function: maybe(edit rng, functions),
-    action: maybe(edit rng, Action.all),
-    size: random_size(edit rng),
-    outcome: pick(edit rng, Outcome.all),
-  })
-
-  totals = List.filled_by(rng.below(3), _ => Total {
-    at_least: 1 + rng.below(4),
-    outcome: pick(edit rng, Outcome.all),
-  })
-
-  Table { name, rows, totals }
-}
-
-fn random_records(seed: u32) -> Records {
-  var rng = random.new(seed)
-  designs = random_designs(edit rng)
-  tests = versions.map(version => CompletedTest {
-    name: "test of {version}",
-    version,
-    covers: List.filled_by(2, _ => pick(edit rng, designs[version].parts.keys() + functions)),
-    markets: maybe(edit rng, markets).map(market => [market]),
-  })
-
-  by_market = Map.of(
-    markets,
-    name => (
-      name,
-      Market {
-        approved: pick(edit rng, versions),
-        tables: [random_table(edit rng, "first"), random_table(edit rng, "second")],
-      },
-    ),
-  )
-  Records {
-    kinds: Set.of(kinds),
-    attributes: Set.of(attributes),
-    functions: Set.of(functions),
-    designs,
-    tests,
-    markets: by_market,
-  }
-}
-
-// The model
+import ./size { Direction }
+import ./tables { Action, Citation, Reason, Row, Situation, Table }
 
 data Difference {
   part: Name,
