@@ -1,0 +1,206 @@
+// Checks that both reports say all that the assessments do, and nothing else. The wording here is
+// written out again, so that a slip in the reports' own can't pass.
+
+import json { Json }
+import ./decision { Decision, Outcome }
+import ./design { Design, Name, Number, Part, Value }
+import ./devices { random_records }
+import ./dossier { Assessment, Dossier }
+import ./evidence { CompletedTest }
+import ./helpers { design_of, part }
+import ./json_report
+import ./records { Market, Records }
+import ./report
+import ./tables { Reason, Row, Table, Total }
+
+// A decision in the text report, and as the JSON report's `decision` and `at_least`.
+table wording(decided: Decision) -> (Str, Str, Str) {
+  :settled(:nothing)          => ("nothing to file", "nothing", "nothing")
+  :settled(:document)         => ("document internally", "document", "document")
+  :settled(:notify)           => ("notify", "notify", "notify")
+  :settled(:seek_approval)    => ("seek approval", "seek_approval", "seek_approval")
+  :specialist(:nothing)       => ("ask a specialist", "specialist", "nothing")
+  :specialist(:document)      => ("ask a specialist, and at least document internally", "specialist", "document")
+  :specialist(:notify)        => ("ask a specialist, and at least notify", "specialist", "notify")
+  :specialist(:seek_approval) => ("ask a specialist, and at least seek approval", "specialist", "seek_approval")
+}
+
+table outcome_text(outcome: Outcome) -> Str {
+  :document      => "document internally"
+  :notify        => "notify"
+  :seek_approval => "seek approval"
+  :specialist    => "ask a specialist"
+}
+
+// These devices have only whole numbers, and texts that need no escapes.
+fn value_text(value: Value?) -> Text {
+  match value {
+    none => "(none)"
+    some(:number(number)) => "{number.units / 1_000_000}"
+    some(:text(text)) => "\"{text}\""
+    some(:names(names)) => "[" + names.keys().sorted().join(", ") + "]"
+  }
+}
+
+fn reason_text(reason: Reason) -> Text {
+  match reason {
+    :row(cited, outcome) => "{cited.table}, row {cited.row}: {outcome_text(outcome)}"
+    :unmeasurable(cited) => "{cited.table}, row {cited.row} needs two numbers: ask a specialist"
+    :no_row(gap) => {
+      affected = gap.function.map(function => " that affects {function}") else ""
+      "no row fits this change to a {gap.kind} part{affected}: ask a specialist"
+    }
+  }
+}
+
+fn expected_text(assessment: Assessment, proposed: Str) -> Text {
+  found = assessment.review
+  var text =
+    "{assessment.market} ({assessment.approved} -> {proposed}): {wording(found.decision).0}\n"
+  for finding in found.findings {
+    change = finding.impact.change
+    text += "  {change.place.part}, {change.place.attribute}: "
+    text += "{value_text(change.before)} -> {value_text(change.after)}\n"
+    if finding.impact.functions.size > 0 {
+      text += "    affects {finding.impact.functions.join(", ")}\n"
+    }
+
+    for reason in finding.reasons { text += "    {reason_text(reason)}\n" }
+  }
+
+  for reached in found.totals {
+    count = if reached.changes == 1 { "1 change" } else { "{reached.changes} changes" }
+    text += "  {reached.table}, total of {reached.total.at_least} or more ({count}): "
+    text += "{outcome_text(reached.total.outcome)}\n"
+  }
+
+  for at, stale in assessment.stale_tests {
+    if at == 0 { text += "  Tests that no longer apply:\n" }
+    text += "    {stale.completed.name}, run on {stale.completed.version} "
+    text += "(changed since: {stale.changed_parts.join(", ")})\n"
+  }
+
+  text
+}
+
+// The JSON report, as another program would read it.
+
+data SeenReport { proposed: Text, markets: List<SeenMarket> }
+
+SeenReport is Json
+
+data SeenMarket {
+  market: Text,
+  approved: Text,
+  decision: Text,
+  at_least: Text,
+  changes: List<SeenChange>,
+  totals: List<SeenTotal>,
+  stale_tests: List<SeenTest>,
+}
+
+data SeenChange {
+  part: Text,
+  attribute: Text,
+  before: Value?,
+  after: Value?,
+  functions: List<Name>,
+  decision: Text,
+  at_least: Text,
+  reasons: List<Text>,
+}
+
+data SeenTotal { table: Text, changes: Int, total: Total }
+data SeenTest { name: Text, version: Text, changed_parts: List<Name> }
+
+fn expected_entry(assessment: Assessment) -> SeenMarket {
+  found = assessment.review
+  SeenMarket {
+    market: assessment.market,
+    approved: assessment.approved,
+    decision: wording(found.decision).1,
+    at_least: wording(found.decision).2,
+    changes: found.findings.map(finding => SeenChange {
+      part: finding.impact.change.place.part,
+      attribute: finding.impact.change.place.attribute,
+      before: finding.impact.change.before,
+      after: finding.impact.change.after,
+      functions: finding.impact.functions,
+      decision: wording(finding.decision).1,
+      at_least: wording(finding.decision).2,
+      reasons: finding.reasons.map(reason_text),
+    }),
+    totals: found.totals.map(reached => SeenTotal {
+      table: reached.table,
+      changes: reached.changes,
+      total: reached.total,
+    }),
+    stale_tests: assessment.stale_tests.map(stale => SeenTest {
+      name: stale.completed.name,
+      version: stale.completed.version,
+      changed_parts: stale.changed_parts,
+    }),
+  }
+}
+
+fn expect_full_reports(assessments: [Assessment], proposed: Str) {
+  expect report.text(assessments, proposed)
+    == assessments.map(assessment => expected_text(assessment, proposed)).join("\n")
+  expect json.decode_strict<SeenReport>(json_report.text(assessments, proposed))
+    == SeenReport { proposed, markets: assessments.map(expected_entry) }
+}
+
+test "both reports show all of an assessment" (seed: u32) {
+  supplied = random_records(seed)
+  for version, _ in supplied.designs {
+    expect_full_reports(Dossier(supplied).assess(version), version)
+  }
+}
+
+test "both reports show each of the eight decisions" {
+  var seen = Set<Decision>()
+  for seed in 0..300 {
+    assessments = Dossier(random_records(u32(seed))).assess("D")
+    expect_full_reports(assessments, "D")
+    for assessment in assessments { seen.add(assessment.review.decision) }
+  }
+
+  expect seen.size == 8
+}
+
+const many = 30
+
+fn numbered(word: Str) -> List<Name> { List.filled_by(many, at => Name("{word} {at}")) }
+
+// Every part is removed, and affected every function.
+fn wide_device() -> Records {
+  functions = numbered("function")
+  rows = functions.map(function => Row { function, outcome: :notify })
+  totals = List.filled_by(many, at => Total { at_least: at + 1, outcome: :document })
+  Records {
+    kinds: Set.of(["hardware"]),
+    attributes: Set(),
+    functions: Set.of(functions),
+    designs: Map.of_pairs([
+      ("A", design_of(numbered("part").map(name => (name, part("hardware", functions))))),
+      ("B", design_of([])),
+    ]),
+    tests: numbered("test").map(name => CompletedTest { name, version: "A", covers: functions }),
+    markets: Map.of_pairs([
+      ("US", Market { approved: "A", tables: [Table { name: "All", rows, totals }] }),
+    ]),
+  }
+}
+
+test "no long list is cut short" {
+  assessments = Dossier(wide_device()).assess("B")
+  expect_full_reports(assessments, "B")
+
+  found = assessments[0].review
+  expect found.findings.size == 2 * many and found.totals.size == many
+  expect found.findings.all(
+    finding => finding.impact.functions.size == many and finding.reasons.size == many
+  )
+  expect assessments[0].stale_tests.map(stale => stale.changed_parts.size)
+    == List.filled(many, many)
+}
