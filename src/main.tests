@@ -1,6 +1,8 @@
 // These tests run the real command on a simulated machine.
 
 import server/scenarios { CommandResult, run_command }
+import ./design
+import ./devices { random_records }
 import ./helpers { sample }
 
 const sample_report: Str = embed "../examples/meter-C.txt"
@@ -14,6 +16,31 @@ test "the sample's report, from a file or from standard input" with scenarios {
     expect run_command("meter.json C") == CommandResult { stdout: sample_report }
     expect run_command("- C", input: sample) == CommandResult { stdout: sample_report }
     expect run_command("meter.json A").stdout.starts_with("US (A -> A): nothing to file\n\nEU")
+  })
+}
+
+test "the command reads any device's records, and prints the library's answer" (seed: u32)
+    with scenarios {
+  supplied = random_records(seed)
+  assessments = Dossier(supplied).assess("D")
+  with_tool(() => {
+    expect run_command("- D", input: json.encode(supplied))
+      == CommandResult { stdout: report.text(assessments, "D") }
+    expect run_command("- D --json", input: json.encode(supplied))
+      == CommandResult { stdout: json_report.text(assessments, "D") }
+  })
+}
+
+test "a value is shown exactly as it is, in both reports" with scenarios {
+  value = each("100", "0", "-0.000001", "9223372036854.775807", `"1.080"`, `"a \"b\"\n"`, `""`)
+  edited = sample.replace("1.08", value)
+  with_tool(() => {
+    expect run_command("- C", input: edited).stdout
+      .contains("  strip port, wall_mm: 1 -> {value}\n")
+
+    written = json.parse(run_command("- C --json", input: edited).stdout)
+    shown = written.at("markets").item(0).at("changes").item(1).at("after").json()
+    expect json.decode_strict<design.Value>(shown) == json.decode_strict<design.Value>(value)
   })
 }
 

@@ -49,3 +49,8 @@ expect_lines 4 '^m[0-9]* (v4 -> v4): nothing to file$'
 expect_lines 80000 ', a0: '
 expect_lines 80000 'affects measure$'
 expect_lines 8000 ', run on '
+
+"$PROGRAM" large.json v4 --json > report
+
+expect_lines 80000 '"attribute": "a0"'
+expect_lines 8000 '"changed_parts": '
