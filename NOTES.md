@@ -12,6 +12,9 @@
 4. **When does a test stop applying?** When any attribute of a part that leads to what it covers
    differs between the version that was tested and the proposed one. That's cautious: a new colour
    on a part spoils its tests as a new material would.
+5. **Should a chain count if neither design has all of its links?** We follow it, so that moving links
+   can't hide a strict row. But a mild row about the function at its end can then settle a change that
+   would otherwise go to a specialist.
 
 ## Rules that must always hold
 
@@ -20,8 +23,13 @@
 3. Every changed attribute is listed exactly once per market, and nothing else is listed.
 4. A change that a market's tables don't classify always goes to a specialist.
 5. We're never told to file less than a row of the market's tables requires.
-6. A change is followed to every function that it affects, however many parts lie between.
-7. A test is never left standing after something that it depends on has changed.
+6. A change is followed to every function that it affects, however many parts lie between, and to no
+   other. It's judged as no kind but its part's own.
+7. A test is never left standing after something that it depends on has changed, and no other test
+   is listed.
+8. Records with a mistake get no decision, wherever the mistake is.
+9. Both reports show every decision, change, function, row, total and test in the library's answer,
+   and the command never exits with 0 if its report was lost.
 
 ## Other rules
 

@@ -59,6 +59,21 @@ test "an unclassified change goes to a specialist, even beside one that needs ap
   expect decide(meter(100), meter(200, font: "sans")) == :specialist(:seek_approval)
 }
 
+test "a row about a function doesn't settle a change that never reaches it" {
+  market_tables = [Table { name: "T", rows: [Row { function: "measure", outcome: :document }] }]
+  expect review(market_tables, meter(100), meter(101), ["measure"]).decision == :settled(:document)
+  expect review(market_tables, meter(100), meter(100, font: "sans"), ["measure"]).decision
+    == :specialist(:nothing)
+}
+
+// NOTES.md has an open question about this.
+test "a chain with a link from each design brings in its function's rows" {
+  market_tables = [Table { name: "T", rows: [Row { function: "measure", outcome: :document }] }]
+  approved = design_of([("chip", part("hardware", ["board"])), ("board", part("hardware", []))])
+  proposed = design_of([("chip", part("hardware", [])), ("board", part("hardware", ["measure"]))])
+  expect review(market_tables, approved, proposed, ["measure"]).decision == :settled(:document)
+}
+
 test "many small changes to different attributes can require a filing together" {
   total = Total { at_least: 2, outcome: :notify }
   market_tables = [
