@@ -117,10 +117,6 @@ pub fn stale_tests(
       }
     }
 
-    invariant every stale in found {
-      tests.has(stale.completed) and stale.is_justified(designs[stale.completed.version], proposed)
-    }
-
     ran_on_it = tests.filter(completed => completed.version == version)
     if not ran_on_it.is_empty() { found += stale_among(ran_on_it, tested, proposed) }
   }

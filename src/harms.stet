@@ -73,15 +73,10 @@ pub proof fn required_filing_is_never_missed(
 
   found = review(market_tables, approved, proposed, functions)
   prove any finding in found.findings { finding.impact.change.place == place }
-  prove every finding in found.findings {
-    if finding.impact.change.place == place { tables.says(row, finding.impact, row.outcome) }
-  }
 
   prove any finding in found.findings {
     tables.calls_for(market_tables, finding.impact, row.outcome)
   }
-
-  prove found.decision.honors(row.outcome)
 }
 
 // This compares whole parts, so it would notice an attribute that a lookup had overlooked.

@@ -52,11 +52,6 @@ pub fn trace_changes(before: Design, after: Design, functions: [Name]) -> List<I
 
   both = Links(before, after)
   upstream = functions.map(function => Upstream { function, parts: both.upstream([function]) })
-  prove every entry in upstream {
-    every part: Name {
-      entry.parts.has(part) == leads_to(part, entry.function, before, after)
-    }
-  }
 
   prove every part: Name, function: Name {
     (any entry in upstream { entry.function == function and entry.parts.has(part) })

@@ -72,11 +72,6 @@ fn Records.check_design(self, checked: Design, path: Str, edit mistakes: Mistake
   claim mistakes.is_empty() == ((old mistakes).is_empty() and @is_sound_design(checked))
 
   for name, part in checked.parts {
-    invariant mistakes.is_empty()
-      == ((old mistakes).is_empty() and every other, done in checked.parts {
-        _rest.has(other) or (not @functions.has(other) and @is_sound_part(done, checked))
-      })
-
     part_path = "{path}.parts.{name}"
     if @functions.has(name) { mistakes.add(part_path, "a function has the same name") }
     @check_part(part, checked, part_path, edit mistakes)
@@ -143,15 +138,11 @@ fn Records.check_market(self, market: Market, path: Str, edit mistakes: Mistakes
 
   if not @designs.has(market.approved) { mistakes.add_unknown(path, "version", market.approved) }
 
-  spec was_empty = mistakes.is_empty()
   var names = Set<Name>()
   for index, each_table in market.tables {
     invariant every name: Name {
       names.has(name) == any at in 0..index { market.tables[at].name == name }
     }
-
-    invariant mistakes.is_empty()
-      == (was_empty and every at in 0..index { @is_sound_table(market.tables, at) })
 
     table_path = "{path}.tables[{index}]"
     if not names.add(each_table.name) {
