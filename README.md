@@ -31,7 +31,7 @@ In JSON, `decision` is `nothing`, `document`, `notify`, `seek_approval` or `spec
 
 Give `-` as the file to read standard input. The exit code is 0 for a report, whatever it decides, 1
 for a mistake in the records or an unknown version, 2 for bad arguments or a file that can't be read,
-and 3 if the report couldn't be written.
+and 3 if the report couldn't be written in full, even if that's because its reader stopped early.
 
 ## The records
 
@@ -82,25 +82,45 @@ fn markets_to_hold(records_json: Str, version: Str) -> List<Text> {
 
 ## What's proved, and what's tested
 
-These are proved for every assessment that the library returns.
+These are proved of the library, for all records.
 
+- Records are refused exactly when they have a mistake, in any design, test or market. A mistake is an
+  undeclared kind, attribute or function, a version, part or market that doesn't exist, a list as an
+  attribute's value, a part with a function's name, or a market's two tables with one name.
 - Each market gets one assessment, made from its own tables and its own approved version.
-- Given those and the proposed design, the decision is the same whatever versions lie between. So the
-  last of several steps is asked for the same filing as the combined change, unless the market has
-  approved one of the steps.
-- Each changed attribute is listed exactly once per market, with its two values, and no other is.
-- A change is followed to every function that it affects.
-- A change that no row classifies goes to a specialist, and a changed design never gets "nothing to
-  file".
+- Given those, the proposed design and the declared functions, the decision is the same whatever
+  versions lie between. So the last of several steps is asked for the same filing as the combined
+  change, unless the market has approved one of the steps.
+- Each changed attribute is listed exactly once per market, with its two values, and no other is. A
+  part that differs in any way is listed, and never gets "nothing to file".
+- A change is followed to every function that it affects, and to no other. It's judged as its part's
+  kind in each design, and as no other.
+- A change that no row classifies goes to a specialist.
 - A decision is at least as strict as every row and total that applies, and asks for nothing that
   the tables or their gaps don't call for. Sizes are compared exactly.
-- A test is listed in the markets that rely on it if anything that it depends on has changed.
+- A test is listed in a market exactly when the market relies on it and something that it depends on
+  has changed. It's blamed on just the changed parts that lead to what it covers.
 
-These are only tested, by examples, and most also against a slow model on random devices: that no
-function, kind or test is listed needlessly; which parts are blamed for a stale test; the row numbers
-that are cited; the small definitions that the proofs share with the code (looking up an attribute,
-the order of the filings, and which markets use a test); reading the JSON and finding its mistakes;
-and the text and JSON reports. That every approved or tested version exists is checked at run time.
+Of the command, it's proved that it exits with 0 only after it has written all of its report's text,
+or its help.
 
-A test also runs the command on 5,000 parts in 5 versions and 20 markets, which takes under two
-seconds.
+**Where the proofs stop.** They begin once the JSON has been read, and end at the library's answer.
+They're about calls that return, so they don't rule out a crash. And they know only the links that
+are recorded: "affects" and "depends on" mean a chain of links from either of the two designs.
+
+**Only tested.**
+
+- That the text and JSON reports show all of the library's answer, in the right words. Both are
+  compared in full on random devices, for each possible decision, and on a device with long lists.
+- Reading the JSON, including that a misspelled or repeated field is refused.
+- The rows and gaps that are cited for a change, the tables and counts that are given for totals, the
+  order of the changes and tests, and that no function, kind or test is listed twice. These are
+  compared with a slow model on random devices, as are the decisions.
+- The wording and paths of mistakes, that all are reported at once, and the other exit codes.
+
+**Checked at run time,** as records are read or built: that no name is blank, that there's a market,
+that a test's lists aren't empty, that no attribute is named `kind` or `affects`, and that sizes and
+totals are in range.
+
+Scripts run the built command with its output lost in several ways, and on 5,000 parts in 5 versions
+and 20 markets, where a report takes under two seconds.
