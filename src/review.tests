@@ -66,12 +66,34 @@ test "a row about a function doesn't settle a change that never reaches it" {
     == :specialist(:nothing)
 }
 
-// NOTES.md has an open question about this.
-test "a chain with a link from each design brings in its function's rows" {
-  market_tables = [Table { name: "T", rows: [Row { function: "measure", outcome: :document }] }]
+// The chip affects `measure` in neither design. NOTES.md has an open question about this.
+test "a chain with a link from each design brings in its function's rows, and settles nothing" {
+  outcome = each(Outcome.document, Outcome.seek_approval)
+  rows: List<Row> = [Row { function: "measure", outcome }]
   approved = design_of([("chip", part("hardware", ["board"])), ("board", part("hardware", []))])
   proposed = design_of([("chip", part("hardware", [])), ("board", part("hardware", ["measure"]))])
-  expect review(market_tables, approved, proposed, ["measure"]).decision == :settled(:document)
+  expect review([Table { name: "T", rows }], approved, proposed, ["measure"]).decision
+    == :specialist(outcome.filing)
+}
+
+test "a row about a part's old kind and its new function doesn't settle the old kind" {
+  rows: List<Row> = [
+    Row { kind: "software", function: "display", outcome: :document },
+    Row { kind: "label", function: "display", outcome: :document },
+  ]
+  approved = design_of([("guide", part("software", []))])
+  proposed = design_of([("guide", part("label", ["display"]))])
+  expect review([Table { name: "T", rows }], approved, proposed, ["display"]).decision
+    == :specialist(:document)
+}
+
+test "a row about a function settles a part that affects it in just one of the designs" {
+  rows: List<Row> = [Row { function: "display", outcome: :document }]
+  unlinked = design_of([("guide", part("label", []))])
+  linked = design_of([("guide", part("label", ["display"]))])
+  (approved, proposed) = each((unlinked, linked), (linked, unlinked), (design_of([]), linked))
+  expect review([Table { name: "T", rows }], approved, proposed, ["display"]).decision
+    == :settled(:document)
 }
 
 test "many small changes to different attributes can require a filing together" {
