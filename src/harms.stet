@@ -19,16 +19,27 @@ spec fn is_about(row: Row, place: Place, approved: Design, proposed: Design) -> 
     and (if row.function is some(function) { leads_to(place.part, function, approved, proposed) })
 }
 
+// Whether the part is of this kind in the design, and the row fits it by that design alone.
+spec fn foresees(row: Row, place: Place, kind: Name, within: Design) -> Bool {
+  has_kind(within, place.part, kind) and is_about(row, place, within, within)
+}
+
+// A row that only fits with some facts from each design is no excuse. Nor is one about the part's
+// other kind.
 pub proof fn unforeseen_change_is_never_settled(
   market_tables: [Table],
   approved: Design,
   proposed: Design,
   functions: [Name],
   place: Place,
+  kind: Name,
 ) {
   require approved.value(place) != proposed.value(place)
+  require has_kind(approved, place.part, kind) or has_kind(proposed, place.part, kind)
   require every each_table in market_tables {
-    every row in each_table.rows { not is_about(row, place, approved, proposed) }
+    every row in each_table.rows {
+      not foresees(row, place, kind, approved) and not foresees(row, place, kind, proposed)
+    }
   }
 
   claim review(market_tables, approved, proposed, functions).decision is :specialist(_)
