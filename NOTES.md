@@ -13,15 +13,17 @@
    differs between the version that was tested and the proposed one. That's cautious: a new colour
    on a part spoils its tests as a new material would.
 5. **Should a chain count if neither design has all of its links?** We follow it, so that moving links
-   can't hide a strict row. But a mild row about the function at its end can then settle a change that
-   would otherwise go to a specialist.
+   can't hide a strict row, and it never saves a change from a specialist. But a report can then name a
+   function that the part affects in neither design, and ask for the filing of that function's rows.
+   The alternative is to follow each design by itself, which would sometimes file less.
 
 ## Rules that must always hold
 
 1. Splitting a change into smaller steps never avoids a filing that the combined change requires.
 2. Each market is compared with its own approved version.
 3. Every changed attribute is listed exactly once per market, and nothing else is listed.
-4. A change that a market's tables don't classify always goes to a specialist.
+4. A change that a market's tables don't classify always goes to a specialist. A row that only fits
+   with some facts from each design isn't enough.
 5. We're never told to file less than a row of the market's tables requires.
 6. A change is followed to every function that it affects, however many parts lie between, and to no
    other. It's judged as no kind but its part's own.
@@ -36,6 +38,8 @@
 - The links of both designs are followed, even in a chain that takes some from each. So deleting a
   link doesn't hide a change.
 - A part whose kind changed is judged as both kinds, and each needs a row.
+- If a part affects no function while it's of some kind, going by each design's own links, then that
+  kind needs a row that names no function.
 - A part that's added or removed is listed as a change to each of its attributes, its `kind` and its
   `affects`, and each counts toward a total. A renamed part or attribute is one removed and one added.
 - A change that was made and then undone is no change.

@@ -95,7 +95,8 @@ These are proved of the library, for all records.
   part that differs in any way is listed, and never gets "nothing to file".
 - A change is followed to every function that it affects, and to no other. It's judged as its part's
   kind in each design, and as no other.
-- A change that no row classifies goes to a specialist.
+- A change that no row classifies goes to a specialist. So does one where, for one of the part's kinds,
+  no row fits a design that has it as that kind, going by that design's own links.
 - A decision is at least as strict as every row and total that applies, and asks for nothing that
   the tables or their gaps don't call for. Sizes are compared exactly.
 - A test is listed in a market exactly when the market relies on it and something that it depends on
@@ -106,7 +107,8 @@ or its help.
 
 **Where the proofs stop.** They begin once the JSON has been read, and end at the library's answer.
 They're about calls that return, so they don't rule out a crash. And they know only the links that
-are recorded: "affects" and "depends on" mean a chain of links from either of the two designs.
+are recorded: "affects" and "depends on" mean a chain whose links may each come from either of the two
+designs.
 
 **Only tested.**
 

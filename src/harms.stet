@@ -8,7 +8,7 @@ import ./design { Design, Name, Place }
 import ./impact { has_kind }
 import ./links { leads_to }
 import ./review { review }
-import ./tables { Row, Table }
+import ./tables { Row, Situation, Table }
 
 // Whether the row's attribute, kind and function all fit a change at this place.
 spec fn is_about(row: Row, place: Place, approved: Design, proposed: Design) -> Bool {
@@ -51,7 +51,21 @@ pub proof fn unforeseen_change_is_never_settled(
       tables.calls_for(market_tables, finding.impact, :specialist)
     }
   } by {
-    tables.no_row_leaves_a_gap(market_tables, finding.impact)
+    if finding.impact.idle_kinds.has(kind) {
+      tables.no_row_leaves_a_gap(market_tables, finding.impact, Situation { kind, function: none })
+    } else {
+      prove every function in functions {
+        if (has_kind(approved, place.part, kind)
+              and leads_to(place.part, function, approved, approved))
+            or (has_kind(proposed, place.part, kind)
+              and leads_to(place.part, function, proposed, proposed)) {
+          tables.is_unclassified(market_tables, finding.impact)
+        }
+      } by {
+        links.own_chain_counts(place.part, function, approved, proposed)
+        tables.no_row_leaves_a_gap(market_tables, finding.impact, Situation { kind, function })
+      }
+    }
   }
 }
 

@@ -10,6 +10,9 @@ pub data Impact {
   change: Change,
   kinds: Kinds,  // the part's kind, or both if that changed, so relabelling it avoids no rule
   functions: List<Name>,
+  // The kinds as which the part affects no function, going by each design's own links. `functions`
+  // can't tell, since it pools the two designs.
+  idle_kinds: List<Name>,
 }
 
 fn kinds_of(part: Name, before: Design, after: Design) -> Kinds {
@@ -39,6 +42,18 @@ pub spec fn is_exactly_traced(
       impact.functions.has(function)
         == (functions.has(function) and leads_to(part, function, before, after))
     }
+    and every kind: Name {
+      impact.idle_kinds.has(kind)
+        == (impact.kinds.has(kind)
+          and not is_active(before, part, kind, functions)
+          and not is_active(after, part, kind, functions))
+    }
+}
+
+// Whether the part is of this kind in the design, and leads to a function by its links alone.
+spec fn is_active(within: Design, part: Name, kind: Name, functions: [Name]) -> Bool {
+  has_kind(within, part, kind)
+    and any function in functions { leads_to(part, function, within, within) }
 }
 
 pub spec fn has_kind(within: Design, part: Name, kind: Name) -> Bool {
@@ -58,11 +73,42 @@ pub fn trace_changes(before: Design, after: Design, functions: [Name]) -> List<I
       == (functions.has(function) and leads_to(part, function, before, after))
   }
 
-  design.changes(before, after).map(change => Impact {
-    change,
-    kinds: kinds_of(change.place.part, before, after),
-    functions: functions_of(change.place.part, upstream),
+  active_before = active_parts(before, functions)
+  active_after = active_parts(after, functions)
+  design.changes(before, after).map(change => {
+    part = change.place.part
+    kinds = kinds_of(part, before, after)
+    idle_kinds = other_kinds(kinds, active_before.get(part), active_after.get(part))
+    Impact { change, kinds, functions: functions_of(part, upstream), idle_kinds }
   })
+}
+
+fn other_kinds(kinds: [Name], first: Name?, second: Name?) -> List<Name> {
+  claim every kind: Name {
+    result.has(kind) == (kinds.has(kind) and first != kind and second != kind)
+  }
+
+  kinds.filter(kind => first != kind and second != kind)
+}
+
+// Returns the kind of each part that affects a function by the links of this design alone.
+fn active_parts(within: Design, functions: [Name]) -> Map<Name, Name> {
+  claim every part: Name, kind: Name {
+    (result.get(part) == kind) == is_active(within, part, kind, functions)
+  }
+
+  upstream = Links(within, within).upstream(functions)
+  var kinds = Map<Name, Name>()
+  for name, part in within.parts {
+    invariant every other: Name, kind: Name {
+      (kinds.get(other) == kind)
+        == (has_kind(within, other, kind) and upstream.has(other) and not _rest.has(other))
+    }
+
+    if upstream.has(name) { kinds[name] = part.kind }
+  }
+
+  kinds
 }
 
 // A function, and all the parts that affect it.

@@ -17,6 +17,7 @@ data Difference {
   after: Value?,
   kinds: List<Name>,
   functions: List<Name>,
+  idle_kinds: List<Name>,
 }
 
 fn look_up(version: Design, name: Name, attribute: Name) -> Value? {
@@ -42,6 +43,13 @@ fn downstream(part: Name, both: [Design]) -> Set<Name> {
   reached
 }
 
+// Whether the part is ever of this kind, and affects no function in any design where it is.
+fn is_idle_as(kind: Name, part: Name, both: [Design]) -> Bool {
+  as_kind = both.filter(version => look_up(version, part, "kind") == :text(kind))
+  as_kind.size > 0
+    and as_kind.all(version => not downstream(part, [version]).has_any(Set.of(functions)))
+}
+
 fn differences(from: Design, to: Design) -> List<Difference> {
   parts
     .flat_map(part => attributes.map(attribute => Difference {
@@ -53,6 +61,7 @@ fn differences(from: Design, to: Design) -> List<Difference> {
         kind => [from, to].any(version => look_up(version, part, "kind") == :text(kind))
       ),
       functions: functions.filter(function => downstream(part, [from, to]).has(function)),
+      idle_kinds: kinds.filter(kind => is_idle_as(kind, part, [from, to])),
     }))
     .filter(difference => difference.before != difference.after)
 }
@@ -82,9 +91,10 @@ fn ruling(row: Row, difference: Difference, kind: Name, function: Name?) -> Outc
 }
 
 fn situations(difference: Difference) -> List<Situation> {
-  var affected = difference.functions.map(function => some(function))
-  if affected.is_empty() { affected.push(none) }
-  difference.kinds.flat_map(kind => affected.map(function => Situation { kind, function }))
+  difference.kinds.flat_map(kind => difference.functions.map(function => Situation {
+    kind,
+    function,
+  })) + difference.idle_kinds.map(kind => Situation { kind, function: none })
 }
 
 // What the rows say, in one list for each kind and function.
@@ -180,6 +190,7 @@ fn expect_as_in_model(supplied: Records, assessment: Assessment, proposed: Desig
     after: finding.impact.change.after,
     kinds: finding.impact.kinds.sorted(),
     functions: finding.impact.functions,
+    idle_kinds: finding.impact.idle_kinds.sorted(),
   })
 
   expect assessment.review.totals == model_totals(market.tables, expected)

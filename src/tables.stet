@@ -74,10 +74,23 @@ fn Row.speaks_of(self, situation: Situation) -> Bool {
 fn situations(impact: Impact) -> List<Situation> {
   claim every situation: Situation { result.has(situation) == is_in(impact, situation) }
 
-  impact.kinds.flat_map(kind => {
-    if impact.functions.is_empty() { return [Situation { kind, function: none }] }
-    impact.functions.map(function => Situation { kind, function })
-  })
+  impact.kinds.flat_map(kind => situations_as(kind, impact))
+}
+
+// An idle kind needs a row that names no function, since the part never has one as that kind.
+fn situations_as(kind: Name, impact: Impact) -> List<Situation> {
+  claim if impact.kinds.has(kind) {
+    every situation: Situation {
+      result.has(situation) == (situation.kind == kind and is_in(impact, situation))
+    }
+  }
+
+  var found = impact.functions.map(function => Situation { kind, function })
+  if found.is_empty() or impact.idle_kinds.has(kind) {
+    found.push(Situation { kind, function: none })
+  }
+
+  found
 }
 
 pub fn Table.applies_to(self, impact: Impact) -> Bool {
@@ -168,7 +181,7 @@ spec fn is_in(impact: Impact, situation: Situation) -> Bool {
     and if situation.function is some(function) {
       impact.functions.has(function)
     } else {
-      impact.functions.size == 0
+      impact.functions.size == 0 or impact.idle_kinds.has(situation.kind)
     }
 }
 
@@ -204,10 +217,8 @@ pub spec fn gives(reasons: [Reason], outcome: Outcome) -> Bool {
   any reason in reasons { reason.outcome() == outcome }
 }
 
-pub proof fn no_row_leaves_a_gap(tables: [Table], impact: Impact) {
-  claim (any each_table in tables {
-    any row in each_table.rows { meets(impact, row) }
-  }) or is_unclassified(tables, impact)
-
-  prove is_in(impact, Situation { kind: impact.kinds[0], function: impact.functions.first() })
+// Shows the prover which situation to use.
+pub proof fn no_row_leaves_a_gap(tables: [Table], impact: Impact, situation: Situation) {
+  require is_in(impact, situation), not is_classified(tables, impact, situation)
+  claim is_unclassified(tables, impact)
 }

@@ -6,6 +6,7 @@ fn wall_change(before: Value?, after: Value?) -> Impact {
     change: Change { place: Place { part: "housing", attribute: "wall_mm" }, before, after },
     kinds: ["hardware"],
     functions: ["measure"],
+    idle_kinds: [],
   }
 }
 

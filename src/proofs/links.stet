@@ -71,6 +71,20 @@ proof fn leads_through(part: Name, next: Name, target: Name, before: Design, aft
   }
 }
 
+// Pooling the links of two designs loses no chain that one of them has.
+pub proof fn own_chain_counts(part: Name, target: Name, before: Design, after: Design) {
+  require leads_to(part, target, before, before) or leads_to(part, target, after, after)
+  claim leads_to(part, target, before, after)
+
+  prove every chain: Chain {
+    if chain.joins(part, target, before, before) or chain.joins(part, target, after, after) {
+      leads_to(part, target, before, after)
+    }
+  } by {
+    leads_by(chain, part, target, before, after)
+  }
+}
+
 // Shows the prover which chain to use.
 proof fn leads_by(chain: Chain, part: Name, target: Name, before: Design, after: Design) {
   require chain.joins(part, target, before, after)
