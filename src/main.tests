@@ -101,6 +101,30 @@ test "a field that is misspelled or given twice is refused, and not dropped" wit
   })
 }
 
+test "an error in the JSON names its version, part or market, even in a file of one line"
+    with scenarios {
+  (right, wrong, message) = each(
+    (
+      "1.08",
+      "1.0800001",
+      "designs.C.parts.strip port.attributes.wall_mm: must have at most 6 digits after the point",
+    ),
+    (`"sans"`, `"\ud800"`, "designs.C.parts.carton.attributes.font: has half of a surrogate pair"),
+    (
+      `"at_least": 2`,
+      `"at_least": 0`,
+      "markets.EU.tables[0].totals[0].at_least: must be at least 1",
+    ),
+    (`"Japan"`, `"EU"`, "markets.EU: appears twice"),
+    (sample, "", "must be JSON, but is empty"),
+  )
+  edited = sample.replace(right, wrong).replace("\n", each("\n", " "))
+  with_tool(() => {
+    expect run_command("- C", input: edited)
+      == CommandResult { exit_code: 1, stderr: "filing-check: {message}\n" }
+  })
+}
+
 test "a missing file or argument exits with 2" with scenarios {
   with_tool(() => {
     expect run_command("x C")
