@@ -30,6 +30,11 @@ fn check_filings(input: [u8], options: Options) -> Text {
   report.text(assessments, options.version)
 }
 
+// The error's own text is meant for logs, and hides the names of versions, parts and markets.
+fn json_message(error: json.Error) -> Text {
+  if error.path.is_empty() { "{error.reason}" } else { "{error.path}: {error.reason}" }
+}
+
 fn complain(exit_code: u8, message: Str) -> u8 {
   io.report(exit_code, "filing-check: {system.unquoted_line(message)}")
 }
@@ -56,7 +61,7 @@ fn main() -> u8 {
 
   output = check_filings(input, options) catch e {
     messages: List<Text> = match e {
-      json.Error(error) => ["{error}"]
+      json.Error(error) => [json_message(error)]
       BadRecords(bad) => bad.mistakes.map(mistake => "{mistake.path}: {mistake.message}")
       UnknownVersion(unknown) => ["there is no version named {json.quote(unknown.version)}"]
     }
