@@ -44,6 +44,14 @@ test "a value is shown exactly as it is, in both reports" with scenarios {
   })
 }
 
+test "texts that differ only in a direction mark are told apart" with scenarios {
+  edited = sample.replace(`"serif"`, `"5 mg\u200e"`).replace(`"sans"`, `"5 mg\u200f"`)
+  with_tool(() => {
+    expect run_command("- C", input: edited).stdout.lines()[1]
+      == `  carton, font: "5 mg\u200e" -> "5 mg\u200f"`
+  })
+}
+
 test "added attributes, links, gaps and sizes that can't be measured are explained" with scenarios {
   edited = sample.replace(
     `["sensor board"], "attributes": {"material": "ABS", "wall_mm": 1.08}`,
