@@ -204,3 +204,39 @@ test "no long list is cut short" {
   expect assessments[0].stale_tests.map(stale => stale.changed_parts.size)
     == List.filled(many, many)
 }
+
+// Checks the reports on a device whose only change is to add this text.
+fn expect_shown_exactly(wording_added: Text) {
+  supplied = Records {
+    kinds: Set.of(["label"]),
+    attributes: Set.of(["wording"]),
+    functions: Set(),
+    designs: Map.of_pairs([
+      ("A", design_of([("carton", part("label", []))])),
+      ("B", design_of([("carton", part("label", [], [("wording", :text(wording_added))]))])),
+    ]),
+    markets: Map.of_pairs([("US", Market { approved: "A", tables: [] })]),
+  }
+
+  assessments = Dossier(supplied).assess("B")
+  written = report.text(assessments, "B")
+  shown = written.lines()[1].trim_prefix("  carton, wording: (none) -> ")
+  expect json.unquote(shown) == wording_added
+  expect not shown.char_list().any(c => c.is_unsafe_to_print())
+
+  seen = json.decode_strict<SeenReport>(json_report.text(assessments, "B"))
+  expect seen.markets[0].changes[0].after == :text(wording_added)
+}
+
+test "any text can be read back from both reports" (text: Text) { expect_shown_exactly(text) }
+
+test "every character can be read back from both reports" {
+  for block in 0..0x110 {
+    var text = ""
+    for code in block * 0x1000..(block + 1) * 0x1000 {
+      if Char.of(u32(code)) is some(c) { text.push_char(c) }
+    }
+
+    expect_shown_exactly(text)
+  }
+}
