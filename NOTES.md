@@ -50,6 +50,8 @@
 - Numbers are exact, with up to 6 decimal places, and up to about 9.2 trillion either side of 0.
   Others are refused, and never rounded. Units aren't converted, so put them in the attribute's name.
 - Names and texts are compared exactly, including their case. 1.2 and 1.20 are the same number.
+- The text report writes control characters and direction marks as JSON's escapes, such as `\u200f`.
+  It doesn't quote names, so where a name has a comma, only the JSON report shows where it ends.
 - Versions have no order. Proposing one that's older than a market's approved version is a change.
 - A test that no longer applies is listed even if a later test replaces it, or the market has nothing
   to file. It doesn't alter the decision.

@@ -114,6 +114,7 @@ designs.
 
 - That the text and JSON reports show all of the library's answer, in the right words. Both are
   compared in full on random devices, for each possible decision, and on a device with long lists.
+  Any character of a text can be read back from either.
 - Reading the JSON, including that a misspelled or repeated field is refused.
 - The rows and gaps that are cited for a change, the tables and counts that are given for totals, the
   order of the changes and tests, and that no function, kind or test is listed twice. These are

@@ -1,7 +1,6 @@
 // Writes assessments for people to read.
 
 import json
-import printf
 import ./decision { Decision, Filing }
 import ./design { Change, Value }
 import ./dossier { Assessment }
@@ -88,15 +87,27 @@ fn market_lines(assessment: Assessment, proposed: Str) -> List<Text> {
   lines
 }
 
+// A line break in a name could pass for another market's decision. Such characters are escaped as
+// in JSON, so that two texts that differ only in them don't come out the same.
+fn printable(line: Str) -> Text {
+  var shown = ""
+  for c in line.chars {
+    if c.is_unsafe_to_print() {
+      for unit in "{c}".to_utf16() { shown.add("\\u{Int(unit).hex(4)}") }
+    } else {
+      shown.push_char(c)
+    }
+  }
+
+  shown
+}
+
 pub fn text(assessments: [Assessment], proposed: Str) -> Text {
   var written = ""
   for index, assessment in assessments {
     if index > 0 { written.add("\n") }
 
-    // A line break in a name could otherwise pass for another market's decision.
-    for line in market_lines(assessment, proposed) {
-      written.add("{printf.replace_control_chars(line)}\n")
-    }
+    for line in market_lines(assessment, proposed) { written.add("{printable(line)}\n") }
   }
 
   written
