@@ -1,9 +1,8 @@
-// The library example from README.md.
+// The library as another project sees it, starting with the example from README.md.
 
+import filing_check { Design, Dossier, Market, Part, Records, Row, Table }
 import json
-import ./dossier { Dossier }
 import ./helpers { sample }
-import ./records { Records }
 
 fn markets_to_hold(records_json: Str, version: Str) -> List<Text> {
   dossier = Dossier(json.decode_strict<Records>(records_json))
@@ -14,3 +13,22 @@ fn markets_to_hold(records_json: Str, version: Str) -> List<Text> {
 }
 
 expect markets_to_hold(sample, "C") == ["US", "Japan"]
+
+test "a caller can build records in code, and name the failures" {
+  carton = Part { kind: "label", affects: Set() }
+  labels = Table { name: "Labels", rows: [Row { kind: "label", outcome: :notify }] }
+  supplied = Records {
+    kinds: Set.of(["label"]),
+    attributes: Set(),
+    functions: Set(),
+    designs: Map.of_pairs([
+      ("A", Design { parts: Map() }),
+      ("B", Design { parts: Map.of_pairs([("carton", carton)]) }),
+    ]),
+    markets: Map.of_pairs([("US", Market { approved: "A", tables: [labels] })]),
+  }
+
+  expect Dossier(supplied).assess("B")[0].review.decision == :settled(:notify)
+  expect Dossier(supplied).assess("Z") fails filing_check.UnknownVersion { version: "Z" }
+  expect Dossier(Records { ..supplied, kinds: Set() }) fails filing_check.BadRecords { .. }
+}
