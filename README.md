@@ -63,13 +63,13 @@ fall under the table's rows. NOTES.md has the finer rules.
 
 ## The library
 
-It's the modules in src/, and src/dossier.stet is the way in. It reads no files and prints nothing.
-Decode the `Records` from JSON, or build them in code.
+Add it to your own project with `stet add FOLDER maker/filing_check`, where FOLDER is this one and
+`maker` is any scope. [filing_check.stet](filing_check.stet) lists what you can import. It reads no
+files and prints nothing. Decode the `Records` from JSON, or build them in code.
 
 ```stet
 import json
-import ./dossier { Dossier }
-import ./records { Records }
+import maker/filing_check { Dossier, Records }
 
 fn markets_to_hold(records_json: Str, version: Str) -> List<Text> {
   dossier = Dossier(json.decode_strict<Records>(records_json))

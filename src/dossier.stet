@@ -1,4 +1,4 @@
-// The library's front door: checks a device's records, and assesses a version in every market.
+// Checks a device's records, and assesses a version in every market.
 
 import ./design { Design, Name }
 import ./evidence { StaleTest, is_outdated, stale_tests }
