@@ -92,7 +92,8 @@ These are proved of the library, for all records.
   versions lie between. So the last of several steps is asked for the same filing as the combined
   change, unless the market has approved one of the steps.
 - Each changed attribute is listed exactly once per market, with its two values, and no other is. A
-  part that differs in any way is listed, and never gets "nothing to file".
+  part that differs in any way is listed, and never gets "nothing to file". That a value is looked up
+  under its right name is only tested.
 - A change is followed to every function that it affects, and to no other. It's judged as its part's
   kind in each design, and as no other.
 - A change that no row classifies goes to a specialist. So does one where, for one of the part's kinds,
@@ -102,8 +103,8 @@ These are proved of the library, for all records.
 - A test is listed in a market exactly when the market relies on it and something that it depends on
   has changed. It's blamed on just the changed parts that lead to what it covers.
 
-Of the command, it's proved that it exits with 0 only after it has written all of its report's text,
-or its help.
+Of the command, it's proved that it exits with 0 only after it has written all of the report that it
+made, unless it was asked for help.
 
 **Where the proofs stop.** They begin once the JSON has been read, and end at the library's answer.
 They're about calls that return, so they don't rule out a crash. And they know only the links that

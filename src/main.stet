@@ -53,6 +53,7 @@ fn print_report(output: Str) -> u8 {
 
 fn main() -> u8 {
   claim if succeeds and result == 0 { print_report returned 0 or cli.report returned 0 }
+  claim before print_report(printed) { check_filings returned printed }
 
   options = cli.read<Options>("filing-check") catch e { return cli.report(e) }
   input = io.reader_or_stdin(options.records.path()).read_all() catch e {
