@@ -4,6 +4,8 @@
 
 1. **Does telling a market move its starting point?** We assume not. Only an approval does, so a
    change that was notified is listed again in each check until a version that has it is approved.
+   And going back to the approved design is "nothing to file", even if the market was told of the
+   change. The alternative is to record each market's last notified version too.
 2. **What if several rows of a market's tables fit one change?** The strictest wins, wherever it
    stands. So a row can't make an exception to a stricter one: narrow the stricter row instead.
 3. **The spec has three answers, and also a specialist.** We return "specialist" as an answer of its
@@ -52,6 +54,8 @@
 - Names and texts are compared exactly, including their case. 1.2 and 1.20 are the same number.
 - The text report writes control characters and direction marks as JSON's escapes, such as `\u200f`.
   It doesn't quote names, so where a name has a comma, only the JSON report shows where it ends.
+- A row's condition that's `null` is the same as one that's left out, so it always holds.
+- Tests may share a name, and each is listed by itself.
 - Versions have no order. Proposing one that's older than a market's approved version is a change.
 - A test that no longer applies is listed even if a later test replaces it, or the market has nothing
   to file. It doesn't alter the decision.
