@@ -75,14 +75,6 @@ proof fn leads_through(part: Name, next: Name, target: Name, before: Design, aft
 pub proof fn own_chain_counts(part: Name, target: Name, before: Design, after: Design) {
   require leads_to(part, target, before, before) or leads_to(part, target, after, after)
   claim leads_to(part, target, before, after)
-
-  prove every chain: Chain {
-    if chain.joins(part, target, before, before) or chain.joins(part, target, after, after) {
-      leads_to(part, target, before, after)
-    }
-  } by {
-    leads_by(chain, part, target, before, after)
-  }
 }
 
 // Shows the prover which chain to use.
