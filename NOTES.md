@@ -2,49 +2,44 @@
 
 ## Open questions about the spec
 
-1. **Does telling a market move its starting point?** We assume not. Only an approval does, so a
-   change that was notified is listed again in each check until a version that has it is approved.
-   And going back to the approved design is "nothing to file", even if the market was told of the
-   change. The alternative is to record each market's last notified version too.
-2. **What if several rows of a market's tables fit one change?** The strictest wins, wherever it
-   stands. So a row can't make an exception to a stricter one: narrow the stricter row instead.
-3. **The spec has three answers, and also a specialist.** We return "specialist" as an answer of its
-   own, with the least filing that the tables already require. It's also possible that nothing
-   changed, and then there's nothing to file or document.
-4. **When does a test stop applying?** When any attribute of a part that leads to what it covers
-   differs between the version that was tested and the proposed one. That's cautious: a new colour
-   on a part spoils its tests as a new material would.
-5. **Should a chain count if neither design has all of its links?** We follow it, so that moving links
-   can't hide a strict row, and it never saves a change from a specialist. But a report can then name a
-   function that the part affects in neither design, and ask for the filing of that function's rows.
-   The alternative is to follow each design by itself, which would sometimes file less.
+None.
 
 ## Rules that must always hold
 
 1. Splitting a change into smaller steps never avoids a filing that the combined change requires.
-2. Each market is compared with its own approved version.
-3. Every changed attribute is listed exactly once per market, and nothing else is listed.
-4. A change that a market's tables don't classify always goes to a specialist. A row that only fits
-   with some facts from each design isn't enough.
-5. We're never told to file less than a row of the market's tables requires.
+2. Each market is compared with its own approved version. Only an approval moves that starting point.
+3. Every changed attribute is listed exactly once per market, and nothing else is listed as a change.
+4. A change that a market's tables don't classify always goes to a specialist, unless a ruling applies
+   to it. A row that only fits with some facts from each design isn't enough.
+5. A decision never asks for less of a filing than a row of the market's tables requires.
 6. A change is followed to every function that it affects, however many parts lie between, and to no
    other. It's judged as no kind but its part's own.
 7. A test is never left standing after something that it depends on has changed, and no other test
    is listed.
 8. Records with a mistake get no decision, wherever the mistake is.
-9. Both reports show every decision, change, function, row, total and test in the library's answer,
-   and the command never exits with 0 if its report was lost.
+9. Both reports show every decision, change, function, row, total, ruling, withdrawal and test in the
+   library's answer, and what's due. The command never exits with 0 if its report was lost.
+10. A notification or ruling excuses only the very changes that it covered, in its own market.
+11. No series of notifications or rulings avoids an approval that the tables require for the combined
+    change.
+12. A notification that's required stays due until the market's latest one covers it.
+13. A notification never alters a decision.
 
 ## Other rules
 
+- The strictest row wins, wherever it stands. So a row can't make an exception to a stricter one:
+  narrow the stricter row instead.
+- A test stops applying when any attribute of a part that leads to what it covers differs between the
+  version that was tested and the proposed one. So a new colour spoils it as a new material would.
 - The links of both designs are followed, even in a chain that takes some from each. So deleting a
-  link doesn't hide a change.
+  link doesn't hide a change. A report can then name a function that the part affects in neither
+  design, and ask for the filing of that function's rows.
 - A part whose kind changed is judged as both kinds, and each needs a row.
 - If a part affects no function while it's of some kind, going by each design's own links, then that
   kind needs a row that names no function.
 - A part that's added or removed is listed as a change to each of its attributes, its `kind` and its
   `affects`, and each counts toward a total. A renamed part or attribute is one removed and one added.
-- A change that was made and then undone is no change.
+- A change that was made and then undone is no change, though it may have to be withdrawn.
 - If a row has a `size` and its other conditions hold, but the attribute was added, removed or isn't
   a number, the change goes to a specialist. Give the row `"action": "modified"` to leave additions
   and removals to other rows.
@@ -62,3 +57,22 @@
 - A mistake anywhere in the records stops the whole check, even if it's in a version that isn't used.
   Records need at least one market, a market's tables need different names, and a part can't share a
   function's name.
+
+### Notifications and rulings
+
+- An entry whose `from` isn't the market's approved version has no effect, but is still checked for
+  mistakes. Any other covers a change if checking its `version` would list the same part, attribute,
+  new value, kinds and affected functions. It covers a total if it covers every change that's counted.
+- A ruling applies to the change that it names, or to its table's totals, while it covers them. They
+  then get the strictest of the rulings and the filing that they already required, and no specialist.
+  A ruling on a table settles none of its changes, and rulings on the changes don't settle a total.
+- A covered change or total has nothing due if its decision is "document internally" or "notify". For
+  any other, its decision is due.
+- If the notified version, with rulings, gives a change anything but "document internally", and the
+  proposed design has another value there, at least "notify" is due. If that's the approved value,
+  the attribute is listed as withdrawn. Only the change's own decision counts, and not a total's.
+- A market may be notified of its approved version, which records that everything was withdrawn.
+- Rulings may share a reference, and each is listed by itself.
+- These are mistakes: an unknown version or table, a blank reference, a ruling's outcome other than
+  `document`, `notify` or `seek_approval`, a ruling that doesn't name exactly one change or table, and
+  a ruling on an attribute that's the same in its two versions, or is in neither.

@@ -66,7 +66,7 @@ test "a row about a function doesn't settle a change that never reaches it" {
     == :specialist(:nothing)
 }
 
-// The chip affects `measure` in neither design. NOTES.md has an open question about this.
+// The chip affects `measure` in neither design.
 test "a chain with a link from each design brings in its function's rows, and settles nothing" {
   outcome = each(Outcome.document, Outcome.seek_approval)
   rows: List<Row> = [Row { function: "measure", outcome }]
