@@ -11,6 +11,7 @@ import ./src/evidence
 import ./src/impact
 import ./src/records
 import ./src/review
+import ./src/rulings
 import ./src/size
 import ./src/tables
 
@@ -25,6 +26,9 @@ pub type Value = design.Value
 pub type Number = design.Number
 pub type CompletedTest = evidence.CompletedTest
 pub type Market = records.Market
+pub type Ruling = rulings.Ruling
+pub type Verdict = rulings.Verdict
+pub type Subject = rulings.Subject
 
 // A market's decision tables.
 pub type Table = tables.Table

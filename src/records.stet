@@ -4,11 +4,12 @@
 // otherwise never apply, and nobody would notice.
 
 import json { Json }
-import ./design { Design, Name, Part, Value }
+import ./design { Design, Name, Part, Place, Value }
 import ./evidence { CompletedTest }
+import ./rulings { Ruling }
 import ./tables { Row, Table }
 
-pub data Market { approved: Name, tables: List<Table> }
+pub data Market { approved: Name, tables: List<Table>, rulings: List<Ruling> = [] }
 
 // With no market, a check would seem to say that nothing has to be filed.
 pub type Markets = Map<Name, Market> where it.size > 0, "can't be empty"
@@ -136,7 +137,7 @@ fn Records.check_test(self, completed: CompletedTest, path: Str, edit mistakes: 
 fn Records.check_market(self, market: Market, path: Str, edit mistakes: Mistakes) {
   claim mistakes.is_empty() == ((old mistakes).is_empty() and @is_sound_market(market))
 
-  if not @designs.has(market.approved) { mistakes.add_unknown(path, "version", market.approved) }
+  @check_version(market.approved, path, edit mistakes)
 
   var names = Set<Name>()
   for index, each_table in market.tables {
@@ -150,6 +151,48 @@ fn Records.check_market(self, market: Market, path: Str, edit mistakes: Mistakes
     }
 
     @check_rows(each_table.rows, table_path, edit mistakes)
+  }
+
+  @check_rulings(market, path, edit mistakes)
+}
+
+fn Records.check_version(self, version: Name, path: Str, edit mistakes: Mistakes) {
+  if not @designs.has(version) { mistakes.add_unknown(path, "version", version) }
+}
+
+fn Records.check_rulings(self, market: Market, path: Str, edit mistakes: Mistakes) {
+  claim mistakes.is_empty()
+    == ((old mistakes).is_empty()
+      and every ruling in market.rulings { @is_sound_ruling(ruling, market.tables) })
+
+  for index, ruling in market.rulings {
+    @check_ruling(ruling, market.tables, "{path}.rulings[{index}]", edit mistakes)
+  }
+}
+
+fn Records.check_ruling(
+  self,
+  ruling: Ruling,
+  market_tables: [Table],
+  path: Str,
+  edit mistakes: Mistakes,
+) {
+  claim mistakes.is_empty()
+    == ((old mistakes).is_empty() and @is_sound_ruling(ruling, market_tables))
+
+  @check_version(ruling.from, path, edit mistakes)
+  @check_version(ruling.version, path, edit mistakes)
+  match ruling.subject() {
+    none => mistakes.add(path, "must name either a part and an attribute, or a table")
+    some(:totals(name)) => if not market_tables.any(each_table => each_table.name == name) {
+      mistakes.add_unknown(path, "table", name)
+    }
+    some(:change(place)) => if @designs.get(ruling.from) is some(before)
+        and @designs.get(ruling.version) is some(after)
+        and before.value(place) == after.value(place) {
+      named = "{json.quote(place.attribute)} of {json.quote(place.part)}"
+      mistakes.add(path, "{named} is the same in both versions")
+    }
   }
 }
 
@@ -213,7 +256,22 @@ spec fn Records.is_sound_test(self, completed: CompletedTest) -> Bool {
 
 spec fn Records.is_sound_market(self, market: Market) -> Bool {
   @designs.has(market.approved)
-    and every at in 0..market.tables.size { @is_sound_table(market.tables, at) }
+    and (every at in 0..market.tables.size { @is_sound_table(market.tables, at) })
+    and every ruling in market.rulings { @is_sound_ruling(ruling, market.tables) }
+}
+
+spec fn Records.is_sound_ruling(self, ruling: Ruling, market_tables: [Table]) -> Bool {
+  @designs.get(ruling.from) is some(before)
+    and @designs.get(ruling.version) is some(after)
+    and if ruling.table is some(name) {
+      ruling.part is none
+        and ruling.attribute is none
+        and any each_table in market_tables { each_table.name == name }
+    } else {
+      ruling.part is some(part)
+        and ruling.attribute is some(attribute)
+        and before.value(Place { part, attribute }) != after.value(Place { part, attribute })
+    }
 }
 
 spec fn Records.is_sound_table(self, market_tables: [Table], at: Int) -> Bool {
