@@ -60,6 +60,24 @@ pub fn strictest(outcomes: [Outcome]) -> Decision {
   if outcomes.has(:specialist) { :specialist(filing) } else { :settled(filing) }
 }
 
+// Returns the strictest filing of any of the decisions, and refers to a specialist if any does.
+pub fn combine(decisions: [Decision]) -> Decision {
+  claim every outcome: Outcome {
+    every decided in decisions {
+      if decided.honors(outcome) { result.honors(outcome) }
+    }
+  }
+
+  claim every outcome: Outcome {
+    if result.asks_for(outcome) { decisions.any(decided => decided.asks_for(outcome)) }
+  }
+
+  strictest(Outcome.all.filter(outcome => decisions.any(decided => decided.asks_for(outcome))))
+}
+
+expect combine([]) == :settled(:nothing)
+expect combine([:specialist(:document), :settled(:notify)]) == :specialist(:notify)
+
 expect strictest([]) == :settled(:nothing)
 expect strictest([:notify, :document]) == :settled(:notify)
 expect strictest([:notify, :seek_approval, :document]) == :settled(:seek_approval)

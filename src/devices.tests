@@ -2,9 +2,10 @@
 
 import random { Rng }
 import ./decision { Outcome }
-import ./design { Design, Name, Number, Part }
+import ./design { Design, Name, Number, Part, Place }
 import ./evidence { CompletedTest }
 import ./records { Market, Records }
+import ./rulings { Ruling, Verdict }
 import ./size { Direction, Limit, SizeRange, Unit }
 import ./tables { Action, Row, Table, Total }
 
@@ -75,6 +76,28 @@ fn random_table(edit rng: Rng, name: Name) -> Table {
   Table { name, rows, totals }
 }
 
+// Most entries are from the approved version, and so are in force.
+fn random_from(edit rng: Rng, approved: Name) -> Name { maybe(edit rng, versions) else approved }
+
+fn random_ruling(edit rng: Rng, market: Market, designs: Map<Name, Design>) -> Ruling {
+  ruling = Ruling {
+    from: random_from(edit rng, market.approved),
+    version: pick(edit rng, versions),
+    reference: "SR-{rng.below(20)}",
+    outcome: pick(edit rng, Verdict.all),
+  }
+
+  changed = parts
+    .flat_map(part => attributes.map(attribute => Place { part, attribute }))
+    .filter(place => designs[ruling.from].value(place) != designs[ruling.version].value(place))
+  if changed.is_empty() or rng.below(4) == 0 {
+    return Ruling { ..ruling, table: pick(edit rng, market.tables).name }
+  }
+
+  place = pick(edit rng, changed)
+  Ruling { ..ruling, part: place.part, attribute: place.attribute }
+}
+
 pub fn random_records(seed: u32) -> Records {
   var rng = random.new(seed)
   designs = random_designs(edit rng)
@@ -85,7 +108,7 @@ pub fn random_records(seed: u32) -> Records {
     markets: maybe(edit rng, markets).map(market => [market]),
   })
 
-  by_market = Map.of(
+  var by_market = Map.of(
     markets,
     name => (
       name,
@@ -95,6 +118,11 @@ pub fn random_records(seed: u32) -> Records {
       },
     ),
   )
+  for _, edit market in by_market {
+    count = pick(edit rng, [0, 2, 8])
+    market.rulings = List.filled_by(count, _ => random_ruling(edit rng, market, designs))
+  }
+
   Records {
     kinds: Set.of(kinds),
     attributes: Set.of(attributes),

@@ -4,6 +4,7 @@ import ./design { Design, Name }
 import ./evidence { StaleTest, is_outdated, stale_tests }
 import ./records { Market, Mistake, Records }
 import ./review { Review, review }
+import ./rulings { Rulings }
 
 // Records that have no mistakes.
 pub type Dossier { pub readonly records: Records }
@@ -29,7 +30,16 @@ spec fn Assessment.is_for(self, name: Name, supplied: Records, proposed: Design)
     and supplied.markets.get(name) is some(market)
     and @approved == market.approved
     and supplied.designs.get(market.approved) is some(approved)
-    and identical(@review, review(market.tables, approved, proposed, supplied.functions.keys()))
+    and identical(
+      @review,
+      review(
+        market.tables,
+        approved,
+        proposed,
+        supplied.functions.keys(),
+        Rulings(market.rulings, market.approved, supplied.designs, supplied.functions.keys()),
+      ),
+    )
 }
 
 // Returns an assessment of the version for each market, in the order of the records.
@@ -89,10 +99,12 @@ fn Dossier.assess_market(self, name: Name, proposed: Design, stale: [StaleTest])
 
   market = @records.markets[name]
   approved = @records.designs[market.approved]
+  functions = @records.functions.keys()
+  in_force = Rulings(market.rulings, market.approved, @records.designs, functions)
   Assessment {
     market: name,
     approved: market.approved,
-    review: review(market.tables, approved, proposed, @records.functions.keys()),
+    review: review(market.tables, approved, proposed, functions, in_force),
     stale_tests: stale.filter(found => found.completed.is_used_in(name)),
   }
 }

@@ -6,6 +6,7 @@ import ./design { Name, Value }
 import ./dossier { Assessment }
 import ./report
 import ./review { Finding, ReachedTotal }
+import ./tables { Total }
 
 data Report { proposed: Text, markets: List<MarketEntry> }
 
@@ -17,7 +18,7 @@ data MarketEntry {
   decision: Text,
   at_least: Filing,
   changes: List<ChangeEntry>,
-  totals: List<ReachedTotal>,
+  totals: List<TotalEntry>,
   stale_tests: List<TestEntry>,
 }
 
@@ -31,6 +32,8 @@ data ChangeEntry {
   at_least: Filing,
   reasons: List<Text>,
 }
+
+data TotalEntry { table: Name, changes: Int, total: Total }
 
 data TestEntry { name: Name, version: Name, changed_parts: List<Name> }
 
@@ -55,6 +58,10 @@ fn change_entry(finding: Finding) -> ChangeEntry {
   }
 }
 
+fn total_entry(reached: ReachedTotal) -> TotalEntry {
+  TotalEntry { table: reached.table, changes: reached.changes, total: reached.total }
+}
+
 fn market_entry(assessment: Assessment) -> MarketEntry {
   MarketEntry {
     market: assessment.market,
@@ -62,7 +69,7 @@ fn market_entry(assessment: Assessment) -> MarketEntry {
     decision: decision_name(assessment.review.decision),
     at_least: assessment.review.decision.least_filing(),
     changes: assessment.review.findings.map(change_entry),
-    totals: assessment.review.totals,
+    totals: assessment.review.totals.map(total_entry),
     stale_tests: assessment.stale_tests.map(stale => TestEntry {
       name: stale.completed.name,
       version: stale.completed.version,

@@ -5,8 +5,9 @@ import ./decision { Decision, Filing, Outcome }
 import ./design { Design, Name, Value }
 import ./devices { attributes, functions, kinds, markets, parts, random_records }
 import ./dossier { Assessment, Dossier }
-import ./records { Records }
+import ./records { Market, Records }
 import ./review { ReachedTotal }
+import ./rulings { Ruling }
 import ./size { Direction }
 import ./tables { Action, Citation, Reason, Row, Situation, Table }
 
@@ -67,7 +68,7 @@ fn differences(from: Design, to: Design) -> List<Difference> {
 }
 
 // What the row says of the difference, for one kind and one function.
-fn ruling(row: Row, difference: Difference, kind: Name, function: Name?) -> Outcome? {
+fn row_says(row: Row, difference: Difference, kind: Name, function: Name?) -> Outcome? {
   action: Action = match (difference.before, difference.after) {
     (none, _) => :added
     (_, none) => :removed
@@ -98,9 +99,11 @@ fn situations(difference: Difference) -> List<Situation> {
 }
 
 // What the rows say, in one list for each kind and function.
-fn rulings(rows: [Row], difference: Difference) -> List<List<Outcome>> {
+fn rows_say(rows: [Row], difference: Difference) -> List<List<Outcome>> {
   situations(difference).map(
-    situation => rows.filter_map(row => ruling(row, difference, situation.kind, situation.function))
+    situation => rows.filter_map(
+      row => row_says(row, difference, situation.kind, situation.function)
+    )
   )
 }
 
@@ -110,7 +113,7 @@ fn model_reasons(market_tables: [Table], difference: Difference) -> List<Reason>
   for each_table in market_tables {
     for number in 1..=each_table.rows.size {
       row = each_table.rows[number - 1]
-      if rulings([row], difference).all(said => said.is_empty()) { continue }
+      if rows_say([row], difference).all(said => said.is_empty()) { continue }
       citation = Citation { table: each_table.name, row: number }
       reasons.push(
         if row.size is none or is_measurable {
@@ -122,40 +125,99 @@ fn model_reasons(market_tables: [Table], difference: Difference) -> List<Reason>
     }
   }
 
-  for at, said in rulings(market_tables.flat_map(each_table => each_table.rows), difference) {
+  for at, said in rows_say(market_tables.flat_map(each_table => each_table.rows), difference) {
     if said.is_empty() { reasons.push(:no_row(situations(difference)[at])) }
   }
 
   reasons
 }
 
-fn model_totals(market_tables: [Table], found: [Difference]) -> List<ReachedTotal> {
+// Whether an entry in the market's records covers the difference.
+fn covers(supplied: Records, market: Market, from: Name, version: Name, found: Difference) -> Bool {
+  from == market.approved
+    and differences(supplied.designs[from], supplied.designs[version]).any(listed => {
+      (listed.part, listed.attribute, listed.after, listed.kinds, listed.functions)
+        == (found.part, found.attribute, found.after, found.kinds, found.functions)
+    })
+}
+
+fn counted_by(counted: Table, found: [Difference]) -> List<Difference> {
+  found.filter(difference => rows_say(counted.rows, difference).any(said => said.size > 0))
+}
+
+fn model_rulings(supplied: Records, market: Market, found: Difference) -> List<Ruling> {
+  market.rulings.filter(ruling => {
+    ruling.part == found.part
+      and ruling.attribute == found.attribute
+      and covers(supplied, market, ruling.from, ruling.version, found)
+  })
+}
+
+// Takes the names of outcomes and of what specialists ruled.
+fn strictest_named(names: [Text]) -> Decision {
+  var filing = Filing.nothing
+  if names.has("document") { filing = :document }
+  if names.has("notify") { filing = :notify }
+  if names.has("seek_approval") { filing = :seek_approval }
+  if names.has("specialist") { :specialist(filing) } else { :settled(filing) }
+}
+
+fn model_combine(decisions: [Decision]) -> Decision {
+  var names = List<Text>()
+  for decided in decisions {
+    match decided {
+      :settled(filing) => names.push(filing.name)
+      :specialist(filing) => names.extend(["specialist", filing.name])
+    }
+  }
+
+  strictest_named(names)
+}
+
+fn with_rulings(said: [Outcome], applied: [Ruling]) -> Decision {
+  var names = said.map(outcome => Text(outcome.name))
+  for ruling in applied {
+    names.retain(name => name != "specialist")
+    names.push(ruling.outcome.name)
+  }
+
+  strictest_named(names)
+}
+
+fn model_decision(supplied: Records, market: Market, found: Difference) -> Decision {
+  var outcomes = List<Outcome>()
+  for said in rows_say(market.tables.flat_map(each_table => each_table.rows), found) {
+    if said.is_empty() { outcomes.push(:specialist) } else { outcomes += said }
+  }
+
+  with_rulings(outcomes, model_rulings(supplied, market, found))
+}
+
+fn model_totals(supplied: Records, market: Market, found: [Difference]) -> List<ReachedTotal> {
   var reached = List<ReachedTotal>()
-  for counted in market_tables {
-    count = found.count(difference => rulings(counted.rows, difference).any(said => said.size > 0))
+  for counted in market.tables {
+    under = counted_by(counted, found)
+    applied = market.rulings.filter(ruling => {
+      ruling.table == counted.name
+        and under.all(
+          difference => covers(supplied, market, ruling.from, ruling.version, difference)
+        )
+    })
+
     for total in counted.totals {
-      if count >= total.at_least {
-        reached.push(ReachedTotal { table: counted.name, changes: count, total })
-      }
+      if under.size < total.at_least { continue }
+      decided = with_rulings([total.outcome], applied)
+      reached.push(ReachedTotal {
+        table: counted.name,
+        changes: under.size,
+        total,
+        rulings: applied,
+        decision: decided,
+      })
     }
   }
 
   reached
-}
-
-fn model_decision(market_tables: [Table], found: [Difference]) -> Decision {
-  var due = model_totals(market_tables, found).map(reached => reached.total.outcome)
-  for difference in found {
-    for said in rulings(market_tables.flat_map(each_table => each_table.rows), difference) {
-      if said.is_empty() { due.push(:specialist) } else { due += said }
-    }
-  }
-
-  var filing = Filing.nothing
-  if due.has(:document) { filing = :document }
-  if due.has(:notify) { filing = :notify }
-  if due.has(:seek_approval) { filing = :seek_approval }
-  if due.has(:specialist) { :specialist(filing) } else { :settled(filing) }
 }
 
 fn model_stale_tests(
@@ -178,11 +240,13 @@ fn model_stale_tests(
 fn expect_as_in_model(supplied: Records, assessment: Assessment, proposed: Design) {
   market = supplied.markets[assessment.market]
   expected = differences(supplied.designs[market.approved], proposed)
-  expect assessment.review.decision == model_decision(market.tables, expected)
-
-  without_totals = market.tables.map(each_table => Table { ..each_table, totals: [] })
-  expect assessment.review.findings.map(finding => finding.decision)
-    == expected.map(difference => model_decision(without_totals, [difference]))
+  decisions = expected.map(difference => model_decision(supplied, market, difference))
+  totals = model_totals(supplied, market, expected)
+  expect assessment.review.decision
+    == model_combine(decisions + totals.map(reached => reached.decision))
+  expect assessment.review.findings.map(finding => finding.decision) == decisions
+  expect assessment.review.findings.map(finding => finding.rulings)
+    == expected.map(difference => model_rulings(supplied, market, difference))
   expect expected == assessment.review.findings.map(finding => Difference {
     part: finding.impact.change.place.part,
     attribute: finding.impact.change.place.attribute,
@@ -193,7 +257,7 @@ fn expect_as_in_model(supplied: Records, assessment: Assessment, proposed: Desig
     idle_kinds: finding.impact.idle_kinds.sorted(),
   })
 
-  expect assessment.review.totals == model_totals(market.tables, expected)
+  expect assessment.review.totals == totals
   for at, finding in assessment.review.findings {
     // The model lists a part's two kinds in another order.
     reasons = model_reasons(market.tables, expected[at])
@@ -218,6 +282,7 @@ test "every market's assessment matches the model" (seed: u32) {
 
 // Few devices have a change that lands just on a row's limit, so this tries many.
 test "a long run of devices matches the model" {
+  set_time_limit(120s)
   for seed in 0..2000 { expect_all_as_in_model(random_records(u32(seed))) }
 }
 

@@ -32,7 +32,7 @@ fn hardware() -> Table {
   }
 }
 
-fn decide(approved: Design, proposed: Design) -> Decision {
+fn decision_on(approved: Design, proposed: Design) -> Decision {
   review([hardware()], approved, proposed, ["measure"]).decision
 }
 
@@ -42,9 +42,9 @@ test "an unchanged design needs nothing" {
 }
 
 test "steps that are each small add up from the approved design" {
-  expect decide(meter(100), meter(104)) == :settled(:document)
-  expect decide(meter(104), meter(108)) == :settled(:document)
-  expect decide(meter(100), meter(108)) == :settled(:seek_approval)
+  expect decision_on(meter(100), meter(104)) == :settled(:document)
+  expect decision_on(meter(104), meter(108)) == :settled(:document)
+  expect decision_on(meter(100), meter(108)) == :settled(:seek_approval)
 }
 
 test "the market needs the strictest filing of any change" {
@@ -55,8 +55,8 @@ test "the market needs the strictest filing of any change" {
 }
 
 test "an unclassified change goes to a specialist, even beside one that needs approval" {
-  expect decide(meter(100), meter(100, font: "sans")) == :specialist(:nothing)
-  expect decide(meter(100), meter(200, font: "sans")) == :specialist(:seek_approval)
+  expect decision_on(meter(100), meter(100, font: "sans")) == :specialist(:nothing)
+  expect decision_on(meter(100), meter(200, font: "sans")) == :specialist(:seek_approval)
 }
 
 test "a row about a function doesn't settle a change that never reaches it" {
@@ -114,7 +114,9 @@ test "many small changes to different attributes can require a filing together" 
 
   two = review(market_tables, meter(100), meter(101, "blue"), [])
   expect two.decision == :settled(:notify)
-  expect two.totals == [ReachedTotal { table: "Hardware", changes: 2, total }]
+  expect two.totals == [
+    ReachedTotal { table: "Hardware", changes: 2, total, rulings: [], decision: :settled(:notify) },
+  ]
 }
 
 test "a change that fits two rows of a table counts once toward its total" {
