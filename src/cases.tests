@@ -1,5 +1,6 @@
 // The owner's worked cases for notifications and rulings, run through the command.
 
+import json
 import server/scenarios { CommandResult, run_command }
 import ./main
 
@@ -63,6 +64,60 @@ fn members(names: [Str], values: [Text]) -> Text {
 }
 
 fn with_tool(scene: fn()) { scenarios.run(main.main, autostart: false, scene) }
+
+// Returns the JSON report's entry for a market, which is the EU unless another position is given.
+fn check(input: Str, version: Str, position: Int = 0) -> json.Tree {
+  ended = run_command("- {version} --json", input: input)
+  expect ended is CommandResult { exit_code: 0, stderr: "", .. }
+  json.parse(ended.stdout).at("markets").item(position).tree()
+}
+
+fn decision_on(input: Str, version: Str) -> Text { check(input, version).at("decision").text() }
+
+test "case 3: a ruling settles only the very change that it was about" with scenarios {
+  input = device(
+    [
+      meter(mah: 225),
+      meter(mah: 225, colour: "grey"),
+      meter(mah: 230),
+      meter(mah: 225, affects: `["measure", "display"]`),
+    ],
+    [
+      market(
+        [ruled([ruling(on_mah, "document")])],
+        fifth_row: `{"attribute": "affects", "outcome": "document"}`,
+      ),
+      market([]),
+    ],
+  )
+  with_tool(() => {
+    expect decision_on(input, "B") == "document"
+    expect decision_on(input, "C") == "document"
+    expect decision_on(input, "D") == "specialist"
+    expect decision_on(input, "E") == "specialist"
+    expect check(input, "B", position: 1).at("decision").text() == "specialist"
+  })
+}
+
+test "case 5: a ruling on a table settles its total while it covers every change" with scenarios {
+  input = device(
+    [meter(colour: "grey", wall_mm: "1.02"), meter(colour: "grey", wall_mm: "1.04")],
+    [
+      market(
+        [ruled([ruling(on_changes, "document")])],
+        total: `{"at_least": 2, "outcome": "specialist"}`,
+      ),
+    ],
+  )
+  with_tool(() => {
+    expect decision_on(input, "B") == "document"
+    expect decision_on(input, "C") == "specialist"
+    expect run_command("- B", input: input).stdout.ends_with(
+      "  Changes, total of 2 or more (2 changes): ask a specialist\n"
+        + "    ruling SR-1: document internally\n"
+    )
+  })
+}
 
 test "case 7: a ruling with a mistake is refused, even if it has no effect" with scenarios {
   not_one = ": must name either a part and an attribute, or a table"

@@ -31,9 +31,10 @@ data ChangeEntry {
   decision: Text,
   at_least: Filing,
   reasons: List<Text>,
+  rulings: List<Name>,
 }
 
-data TotalEntry { table: Name, changes: Int, total: Total }
+data TotalEntry { table: Name, changes: Int, total: Total, decision: Text, rulings: List<Name> }
 
 data TestEntry { name: Name, version: Name, changed_parts: List<Name> }
 
@@ -55,11 +56,18 @@ fn change_entry(finding: Finding) -> ChangeEntry {
     decision: decision_name(finding.decision),
     at_least: finding.decision.least_filing(),
     reasons: finding.reasons.map(report.reason_words),
+    rulings: finding.rulings.map(ruling => ruling.reference),
   }
 }
 
 fn total_entry(reached: ReachedTotal) -> TotalEntry {
-  TotalEntry { table: reached.table, changes: reached.changes, total: reached.total }
+  TotalEntry {
+    table: reached.table,
+    changes: reached.changes,
+    total: reached.total,
+    decision: decision_name(reached.decision),
+    rulings: reached.rulings.map(ruling => ruling.reference),
+  }
 }
 
 fn market_entry(assessment: Assessment) -> MarketEntry {

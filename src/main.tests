@@ -146,13 +146,15 @@ test "the JSON report has the same answers" with scenarios {
     written = json.parse(run_command("meter.json C --json").stdout)
     expect written.at("proposed").text() == "C"
     expect written.at("markets").item(0).at("decision").text() == "seek_approval"
-    expect json.equals(
-      written.at("markets").item(1).at("totals").json(),
-      `[{"table": "Changes", "changes": 2, "total": {"at_least": 2, "outcome": "notify"}}]`,
-    )
+    expect json.equals(written.at("markets").item(1).at("totals").json(), eu_totals_in_json)
     expect json.equals(written.at("markets").item(2).json(), japan_in_json)
   })
 }
+
+const eu_totals_in_json = `
+  [{"table": "Changes", "changes": 2, "total": {"at_least": 2, "outcome": "notify"},
+    "decision": "notify", "rulings": []}]
+  `
 
 const japan_in_json = `
   {
@@ -160,10 +162,10 @@ const japan_in_json = `
     "changes": [
       {"part": "carton", "attribute": "font", "before": "serif", "after": "sans", "functions": [],
         "decision": "specialist", "at_least": "nothing",
-        "reasons": ["no row fits this change to a label part: ask a specialist"]},
+        "reasons": ["no row fits this change to a label part: ask a specialist"], "rulings": []},
       {"part": "strip port", "attribute": "wall_mm", "before": 1.040000, "after": 1.080000,
         "functions": ["measure glucose"], "decision": "notify", "at_least": "notify",
-        "reasons": ["Hardware, row 1: notify"]}
+        "reasons": ["Hardware, row 1: notify"], "rulings": []}
     ],
     "totals": [],
     "stale_tests": [{"name": "Accuracy study", "version": "A", "changed_parts": ["strip port"]}]

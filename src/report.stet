@@ -5,6 +5,7 @@ import ./decision { Decision, Filing }
 import ./design { Change, Value }
 import ./dossier { Assessment }
 import ./review { Finding, ReachedTotal }
+import ./rulings { Ruling }
 import ./tables { Citation, Reason, Situation }
 
 table filing_words(filing: Filing) -> Str {
@@ -61,11 +62,20 @@ fn total_words(reached: ReachedTotal) -> Text {
   "{reached.table}, total of {reached.total.at_least} or more ({count}): {outcome_words(reached.total.outcome)}"
 }
 
+fn ruling_line(ruling: Ruling) -> Text {
+  "    ruling {ruling.reference}: {outcome_words(ruling.outcome.as_outcome)}"
+}
+
+fn total_lines(reached: ReachedTotal) -> List<Text> {
+  ["  {total_words(reached)}"] + reached.rulings.map(ruling_line)
+}
+
 fn finding_lines(finding: Finding) -> List<Text> {
   var lines: List<Text> = ["  {change_words(finding.impact.change)}"]
   functions = finding.impact.functions
   if not functions.is_empty() { lines.push("    affects {functions.join(", ")}") }
-  lines + finding.reasons.map(reason => "    {reason_words(reason)}")
+  lines += finding.reasons.map(reason => "    {reason_words(reason)}")
+  lines + finding.rulings.map(ruling_line)
 }
 
 fn market_lines(assessment: Assessment, proposed: Str) -> List<Text> {
@@ -74,7 +84,7 @@ fn market_lines(assessment: Assessment, proposed: Str) -> List<Text> {
     "{assessment.market} ({assessment.approved} -> {proposed}): {decision_words(found.decision)}",
   ]
   for finding in found.findings { lines += finding_lines(finding) }
-  for reached in found.totals { lines.push("  {total_words(reached)}") }
+  for reached in found.totals { lines += total_lines(reached) }
 
   if not assessment.stale_tests.is_empty() { lines.push("  Tests that no longer apply:") }
   for stale in assessment.stale_tests {

@@ -11,6 +11,7 @@ import ./helpers { design_of, part }
 import ./json_report
 import ./records { Market, Records }
 import ./report
+import ./rulings { Ruling }
 import ./tables { Reason, Row, Table, Total }
 
 // A decision in the text report, and as the JSON report's `decision` and `at_least`.
@@ -53,6 +54,20 @@ fn reason_text(reason: Reason) -> Text {
   }
 }
 
+fn rulings_text(applied: [Ruling]) -> Text {
+  applied
+    .map(ruling => {
+      words = match ruling.outcome {
+        :document => "document internally"
+        :notify => "notify"
+        :seek_approval => "seek approval"
+      }
+
+      "    ruling {ruling.reference}: {words}\n"
+    })
+    .join("")
+}
+
 fn expected_text(assessment: Assessment, proposed: Str) -> Text {
   found = assessment.review
   var text =
@@ -66,12 +81,14 @@ fn expected_text(assessment: Assessment, proposed: Str) -> Text {
     }
 
     for reason in finding.reasons { text += "    {reason_text(reason)}\n" }
+    text += rulings_text(finding.rulings)
   }
 
   for reached in found.totals {
     count = if reached.changes == 1 { "1 change" } else { "{reached.changes} changes" }
     text += "  {reached.table}, total of {reached.total.at_least} or more ({count}): "
     text += "{outcome_text(reached.total.outcome)}\n"
+    text += rulings_text(reached.rulings)
   }
 
   for at, stale in assessment.stale_tests {
@@ -108,9 +125,10 @@ data SeenChange {
   decision: Text,
   at_least: Text,
   reasons: List<Text>,
+  rulings: List<Name>,
 }
 
-data SeenTotal { table: Text, changes: Int, total: Total }
+data SeenTotal { table: Text, changes: Int, total: Total, decision: Text, rulings: List<Name> }
 data SeenTest { name: Text, version: Text, changed_parts: List<Name> }
 
 fn expected_entry(assessment: Assessment) -> SeenMarket {
@@ -129,11 +147,14 @@ fn expected_entry(assessment: Assessment) -> SeenMarket {
       decision: wording(finding.decision).1,
       at_least: wording(finding.decision).2,
       reasons: finding.reasons.map(reason_text),
+      rulings: finding.rulings.map(ruling => ruling.reference),
     }),
     totals: found.totals.map(reached => SeenTotal {
       table: reached.table,
       changes: reached.changes,
       total: reached.total,
+      decision: wording(reached.decision).1,
+      rulings: reached.rulings.map(ruling => ruling.reference),
     }),
     stale_tests: assessment.stale_tests.map(stale => SeenTest {
       name: stale.completed.name,
