@@ -9,6 +9,7 @@ import ./src/design
 import ./src/dossier
 import ./src/evidence
 import ./src/impact
+import ./src/notification
 import ./src/records
 import ./src/review
 import ./src/rulings
@@ -26,6 +27,7 @@ pub type Value = design.Value
 pub type Number = design.Number
 pub type CompletedTest = evidence.CompletedTest
 pub type Market = records.Market
+pub type Notification = notification.Notification
 pub type Ruling = rulings.Ruling
 pub type Verdict = rulings.Verdict
 pub type Subject = rulings.Subject

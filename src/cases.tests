@@ -46,6 +46,10 @@ fn ruling(subject: Str, outcome: Str, version: Str = "B", reference: Str = "SR-1
 
 fn ruled(listed: [Text]) -> Text { "\"rulings\": [{listed.join(", ")}]" }
 
+fn notified(version: Str, from: Str = "A") -> Text {
+  "\"notified\": \{\"from\": \"{from}\", \"version\": \"{version}\"}"
+}
+
 const on_mah = `"part": "battery", "attribute": "mah"`
 const on_changes = `"table": "Changes"`
 
@@ -116,6 +120,18 @@ test "case 5: a ruling on a table settles its total while it covers every change
       "  Changes, total of 2 or more (2 changes): ask a specialist\n"
         + "    ruling SR-1: document internally\n"
     )
+  })
+}
+
+test "case 7: a notification with an unknown version is refused, even if it has no effect"
+    with scenarios {
+  wrong = each(notified("Z"), notified("B", from: "Z"))
+  input = device([meter(mah: 225)], [market([wrong], approved: each("A", "B"))])
+  with_tool(() => {
+    expect run_command("- B", input: input) == CommandResult {
+      exit_code: 1,
+      stderr: "filing-check: markets.EU.notified: there is no version named \"Z\"\n",
+    }
   })
 }
 

@@ -4,6 +4,7 @@ import random { Rng }
 import ./decision { Outcome }
 import ./design { Design, Name, Number, Part, Place }
 import ./evidence { CompletedTest }
+import ./notification { Notification }
 import ./records { Market, Records }
 import ./rulings { Ruling, Verdict }
 import ./size { Direction, Limit, SizeRange, Unit }
@@ -121,6 +122,10 @@ pub fn random_records(seed: u32) -> Records {
   for _, edit market in by_market {
     count = pick(edit rng, [0, 2, 8])
     market.rulings = List.filled_by(count, _ => random_ruling(edit rng, market, designs))
+    if rng.below(4) > 0 {
+      from = random_from(edit rng, market.approved)
+      market.notified = Notification { from, version: pick(edit rng, versions) }
+    }
   }
 
   Records {

@@ -2,6 +2,7 @@
 
 import ./design { Design, Name }
 import ./evidence { StaleTest, is_outdated, stale_tests }
+import ./notification { review_after_notifying }
 import ./records { Market, Mistake, Records }
 import ./review { Review, review }
 import ./rulings { Rulings }
@@ -13,7 +14,13 @@ pub type Dossier { pub readonly records: Records }
 pub data BadRecords { mistakes: List<Mistake> }
 pub data UnknownVersion { version: Text }
 
-pub data Assessment { market: Name, approved: Name, review: Review, stale_tests: List<StaleTest> }
+pub data Assessment {
+  market: Name,
+  approved: Name,
+  notified: Name?,  // the version that the market was last told of, if that's still in force
+  review: Review,
+  stale_tests: List<StaleTest>,
+}
 
 pub fn Dossier.new(take records: Records) -> Dossier fails BadRecords {
   claim succeeds == (old records).is_sound()
@@ -29,16 +36,10 @@ spec fn Assessment.is_for(self, name: Name, supplied: Records, proposed: Design)
   @market == name
     and supplied.markets.get(name) is some(market)
     and @approved == market.approved
-    and supplied.designs.get(market.approved) is some(approved)
+    and @notified == market.notified_version()
     and identical(
       @review,
-      review(
-        market.tables,
-        approved,
-        proposed,
-        supplied.functions.keys(),
-        Rulings(market.rulings, market.approved, supplied.designs, supplied.functions.keys()),
-      ),
+      review_market(market, supplied.designs, supplied.functions.keys(), proposed),
     )
 }
 
@@ -98,14 +99,27 @@ fn Dossier.assess_market(self, name: Name, proposed: Design, stale: [StaleTest])
   claim every found in result.stale_tests { stale.has(found) and found.completed.is_used_in(name) }
 
   market = @records.markets[name]
-  approved = @records.designs[market.approved]
-  functions = @records.functions.keys()
-  in_force = Rulings(market.rulings, market.approved, @records.designs, functions)
   Assessment {
     market: name,
     approved: market.approved,
-    review: review(market.tables, approved, proposed, functions, in_force),
+    notified: market.notified_version(),
+    review: review_market(market, @records.designs, @records.functions.keys(), proposed),
     stale_tests: stale.filter(found => found.completed.is_used_in(name)),
+  }
+}
+
+pub fn review_market(
+  market: Market,
+  designs: Map<Name, Design>,
+  functions: [Name],
+  proposed: Design,
+) -> Review {
+  approved = designs[market.approved]
+  in_force = Rulings(market.rulings, market.approved, designs, functions)
+  if market.notified_version() is some(version) {
+    review_after_notifying(designs[version], market.tables, approved, proposed, functions, in_force)
+  } else {
+    review(market.tables, approved, proposed, functions, in_force)
   }
 }
 

@@ -2,7 +2,7 @@
 // and none of its logic.
 
 import ./decision { Decision, Filing, Outcome }
-import ./design { Design, Name, Value }
+import ./design { Change, Design, Name, Place, Value }
 import ./devices { attributes, functions, kinds, markets, parts, random_records }
 import ./dossier { Assessment, Dossier }
 import ./records { Market, Records }
@@ -193,6 +193,35 @@ fn model_decision(supplied: Records, market: Market, found: Difference) -> Decis
   with_rulings(outcomes, model_rulings(supplied, market, found))
 }
 
+// What's due of a decision on these differences, if none of them is a correction.
+fn model_due(
+  supplied: Records,
+  market: Market,
+  decided: Decision,
+  about: [Difference],
+) -> Decision {
+  told = market.notified else return decided
+  if not about.all(found => covers(supplied, market, told.from, told.version, found)) {
+    return decided
+  }
+
+  if decided == :settled(:document) or decided == :settled(:notify) {
+    :settled(:nothing)
+  } else {
+    decided
+  }
+}
+
+// The notified version's differences that need correcting.
+fn model_corrections(supplied: Records, market: Market, proposed: Design) -> List<Difference> {
+  told = market.notified else return []
+  if told.from != market.approved { return [] }
+  differences(supplied.designs[told.from], supplied.designs[told.version]).filter(found => {
+    model_decision(supplied, market, found) != :settled(:document)
+      and look_up(proposed, found.part, found.attribute) != found.after
+  })
+}
+
 fn model_totals(supplied: Records, market: Market, found: [Difference]) -> List<ReachedTotal> {
   var reached = List<ReachedTotal>()
   for counted in market.tables {
@@ -213,6 +242,7 @@ fn model_totals(supplied: Records, market: Market, found: [Difference]) -> List<
         total,
         rulings: applied,
         decision: decided,
+        due: model_due(supplied, market, decided, under),
       })
     }
   }
@@ -268,11 +298,42 @@ fn expect_as_in_model(supplied: Records, assessment: Assessment, proposed: Desig
     == model_stale_tests(supplied, assessment.market, proposed)
 }
 
+fn expect_due_as_in_model(supplied: Records, assessment: Assessment, proposed: Design) {
+  market = supplied.markets[assessment.market]
+  expected = differences(supplied.designs[market.approved], proposed)
+  to_correct = model_corrections(supplied, market, proposed)
+  var all_due = model_totals(supplied, market, expected).map(reached => reached.due)
+  for at, found in expected {
+    is_correction =
+      to_correct.any(told => (told.part, told.attribute) == (found.part, found.attribute))
+    var due = model_due(supplied, market, model_decision(supplied, market, found), [found])
+    if is_correction { due = model_combine([due, :settled(:notify)]) }
+    expect assessment.review.findings[at].is_correction == is_correction
+    expect assessment.review.findings[at].due == due
+    all_due.push(due)
+  }
+
+  withdrawn = to_correct.filter(told => look_up(proposed, told.part, told.attribute) == told.before)
+  expect assessment.review.withdrawn == withdrawn.map(told => Change {
+    place: Place { part: told.part, attribute: told.attribute },
+    before: told.after,
+    after: told.before,
+  })
+
+  if withdrawn.size > 0 { all_due.push(:settled(:notify)) }
+  expect assessment.review.due == model_combine(all_due)
+  expect assessment.notified
+    == if market.notified?.from == market.approved { market.notified?.version } else { none }
+}
+
 fn expect_all_as_in_model(supplied: Records) {
   for version, proposed in supplied.designs {
     assessments = Dossier(supplied).assess(version)
     expect assessments.map(assessment => assessment.market) == markets
-    for assessment in assessments { expect_as_in_model(supplied, assessment, proposed) }
+    for assessment in assessments {
+      expect_as_in_model(supplied, assessment, proposed)
+      expect_due_as_in_model(supplied, assessment, proposed)
+    }
   }
 }
 

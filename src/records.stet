@@ -6,10 +6,22 @@
 import json { Json }
 import ./design { Design, Name, Part, Place, Value }
 import ./evidence { CompletedTest }
+import ./notification { Notification }
 import ./rulings { Ruling }
 import ./tables { Row, Table }
 
-pub data Market { approved: Name, tables: List<Table>, rulings: List<Ruling> = [] }
+pub data Market {
+  approved: Name,
+  tables: List<Table>,
+  notified: Notification? = none,
+  rulings: List<Ruling> = [],
+}
+
+// Returns the version that the market was last told of, unless it has approved another since.
+pub fn Market.notified_version(self) -> Name? {
+  latest = try @notified
+  if latest.from == @approved { latest.version } else { none }
+}
 
 // With no market, a check would seem to say that nothing has to be filed.
 pub type Markets = Map<Name, Market> where it.size > 0, "can't be empty"
@@ -153,6 +165,11 @@ fn Records.check_market(self, market: Market, path: Str, edit mistakes: Mistakes
     @check_rows(each_table.rows, table_path, edit mistakes)
   }
 
+  if market.notified is some(latest) {
+    @check_version(latest.from, "{path}.notified", edit mistakes)
+    @check_version(latest.version, "{path}.notified", edit mistakes)
+  }
+
   @check_rulings(market, path, edit mistakes)
 }
 
@@ -257,6 +274,9 @@ spec fn Records.is_sound_test(self, completed: CompletedTest) -> Bool {
 spec fn Records.is_sound_market(self, market: Market) -> Bool {
   @designs.has(market.approved)
     and (every at in 0..market.tables.size { @is_sound_table(market.tables, at) })
+    and (if market.notified is some(latest) {
+      @designs.has(latest.from) and @designs.has(latest.version)
+    })
     and every ruling in market.rulings { @is_sound_ruling(ruling, market.tables) }
 }
 

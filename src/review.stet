@@ -3,7 +3,7 @@
 // The versions between the two play no part, which is why small steps can't avoid a filing.
 
 import ./decision { Decision, Outcome, combine }
-import ./design { Design, Name, lists_each_change_once }
+import ./design { Change, Design, Name, lists_each_change_once }
 import ./impact { Impact, is_exactly_traced, trace_changes }
 import ./rulings { Ruling, Rulings, decide, is_required }
 import ./tables { Reason, Table, Total, calls_for, classify }
@@ -14,6 +14,8 @@ pub data Finding {
   reasons: List<Reason>,
   rulings: List<Ruling>,  // those that apply
   decision: Decision,
+  due: Decision,
+  is_correction: Bool = false,  // whether it has to correct what the market was told
 }
 
 // One of a table's totals, which the changes have reached together.
@@ -23,9 +25,17 @@ pub data ReachedTotal {
   total: Total,
   rulings: List<Ruling>,  // those that apply
   decision: Decision,
+  due: Decision,
 }
 
-pub data Review { decision: Decision, findings: List<Finding>, totals: List<ReachedTotal> }
+// Here and in its parts, `due` is what's left to do after the market's notification, if it has one.
+pub data Review {
+  decision: Decision,
+  due: Decision,
+  findings: List<Finding>,
+  totals: List<ReachedTotal>,
+  withdrawn: List<Change> = [],  // from the value that the market was told, to the approved one
+}
 
 // Whether the decision does all that the tables and rulings call for, and asks for nothing else.
 spec fn Finding.follows(self, market_tables: [Table]) -> Bool {
@@ -47,7 +57,7 @@ fn judge(market_tables: [Table], take impact: Impact, in_force: Rulings) -> Find
   reasons = classify(market_tables, impact)
   applied = in_force.on_change(impact)
   decided = decide(reasons.map(reason => reason.outcome()), applied)
-  Finding { impact, reasons, rulings: applied, decision: decided }
+  Finding { impact, reasons, rulings: applied, decision: decided, due: decided }
 }
 
 spec fn reaches_total(
@@ -77,12 +87,16 @@ fn reached_totals(counted: Table, findings: [Finding], in_force: Rulings) -> Lis
 
   changes = findings.count(finding => counted.applies_to(finding.impact))
   applied = in_force.on_totals(counted, findings)
-  counted.totals.filter(total => changes >= total.at_least).map(total => ReachedTotal {
-    table: counted.name,
-    changes,
-    total,
-    rulings: applied,
-    decision: decide([total.outcome], applied),
+  counted.totals.filter(total => changes >= total.at_least).map(total => {
+    decided = decide([total.outcome], applied)
+    ReachedTotal {
+      table: counted.name,
+      changes,
+      total,
+      rulings: applied,
+      decision: decided,
+      due: decided,
+    }
   })
 }
 
@@ -134,5 +148,5 @@ pub fn review(
   totals = market_tables.flat_map(counted => reached_totals(counted, findings, in_force))
   decided =
     combine(findings.map(finding => finding.decision) + totals.map(reached => reached.decision))
-  Review { decision: decided, findings, totals }
+  Review { decision: decided, due: decided, findings, totals }
 }

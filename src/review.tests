@@ -38,7 +38,7 @@ fn decision_on(approved: Design, proposed: Design) -> Decision {
 
 test "an unchanged design needs nothing" {
   expect review([], meter(100), meter(100), [])
-    == Review { decision: :settled(:nothing), findings: [], totals: [] }
+    == Review { decision: :settled(:nothing), due: :settled(:nothing), findings: [], totals: [] }
 }
 
 test "steps that are each small add up from the approved design" {
@@ -115,7 +115,14 @@ test "many small changes to different attributes can require a filing together" 
   two = review(market_tables, meter(100), meter(101, "blue"), [])
   expect two.decision == :settled(:notify)
   expect two.totals == [
-    ReachedTotal { table: "Hardware", changes: 2, total, rulings: [], decision: :settled(:notify) },
+    ReachedTotal {
+      table: "Hardware",
+      changes: 2,
+      total,
+      rulings: [],
+      decision: :settled(:notify),
+      due: :settled(:notify),
+    },
   ]
 }
 
