@@ -17,8 +17,11 @@ data MarketEntry {
   approved: Name,
   decision: Text,
   at_least: Filing,
+  due: Text,
+  due_at_least: Filing,
   changes: List<ChangeEntry>,
   totals: List<TotalEntry>,
+  withdrawn: List<WithdrawalEntry>,
   stale_tests: List<TestEntry>,
 }
 
@@ -30,11 +33,21 @@ data ChangeEntry {
   functions: List<Name>,
   decision: Text,
   at_least: Filing,
+  due: Text,
   reasons: List<Text>,
   rulings: List<Name>,
 }
 
-data TotalEntry { table: Name, changes: Int, total: Total, decision: Text, rulings: List<Name> }
+data TotalEntry {
+  table: Name,
+  changes: Int,
+  total: Total,
+  decision: Text,
+  due: Text,
+  rulings: List<Name>,
+}
+
+data WithdrawalEntry { part: Name, attribute: Name, told: Value? }
 
 data TestEntry { name: Name, version: Name, changed_parts: List<Name> }
 
@@ -55,6 +68,7 @@ fn change_entry(finding: Finding) -> ChangeEntry {
     functions: finding.impact.functions,
     decision: decision_name(finding.decision),
     at_least: finding.decision.least_filing(),
+    due: decision_name(finding.due),
     reasons: finding.reasons.map(report.reason_words),
     rulings: finding.rulings.map(ruling => ruling.reference),
   }
@@ -66,6 +80,7 @@ fn total_entry(reached: ReachedTotal) -> TotalEntry {
     changes: reached.changes,
     total: reached.total,
     decision: decision_name(reached.decision),
+    due: decision_name(reached.due),
     rulings: reached.rulings.map(ruling => ruling.reference),
   }
 }
@@ -76,8 +91,15 @@ fn market_entry(assessment: Assessment) -> MarketEntry {
     approved: assessment.approved,
     decision: decision_name(assessment.review.decision),
     at_least: assessment.review.decision.least_filing(),
+    due: decision_name(assessment.review.due),
+    due_at_least: assessment.review.due.least_filing(),
     changes: assessment.review.findings.map(change_entry),
     totals: assessment.review.totals.map(total_entry),
+    withdrawn: assessment.review.withdrawn.map(change => WithdrawalEntry {
+      part: change.place.part,
+      attribute: change.place.attribute,
+      told: change.before,
+    }),
     stale_tests: assessment.stale_tests.map(stale => TestEntry {
       name: stale.completed.name,
       version: stale.completed.version,

@@ -153,21 +153,23 @@ test "the JSON report has the same answers" with scenarios {
 
 const eu_totals_in_json = `
   [{"table": "Changes", "changes": 2, "total": {"at_least": 2, "outcome": "notify"},
-    "decision": "notify", "rulings": []}]
+    "decision": "notify", "due": "notify", "rulings": []}]
   `
 
 const japan_in_json = `
   {
     "market": "Japan", "approved": "B", "decision": "specialist", "at_least": "notify",
+    "due": "specialist", "due_at_least": "notify",
     "changes": [
       {"part": "carton", "attribute": "font", "before": "serif", "after": "sans", "functions": [],
-        "decision": "specialist", "at_least": "nothing",
+        "decision": "specialist", "at_least": "nothing", "due": "specialist",
         "reasons": ["no row fits this change to a label part: ask a specialist"], "rulings": []},
       {"part": "strip port", "attribute": "wall_mm", "before": 1.040000, "after": 1.080000,
-        "functions": ["measure glucose"], "decision": "notify", "at_least": "notify",
+        "functions": ["measure glucose"], "decision": "notify", "at_least": "notify", "due": "notify",
         "reasons": ["Hardware, row 1: notify"], "rulings": []}
     ],
     "totals": [],
+    "withdrawn": [],
     "stale_tests": [{"name": "Accuracy study", "version": "A", "changed_parts": ["strip port"]}]
   }
   `

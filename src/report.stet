@@ -62,12 +62,17 @@ fn total_words(reached: ReachedTotal) -> Text {
   "{reached.table}, total of {reached.total.at_least} or more ({count}): {outcome_words(reached.total.outcome)}"
 }
 
-fn ruling_line(ruling: Ruling) -> Text {
-  "    ruling {ruling.reference}: {outcome_words(ruling.outcome.as_outcome)}"
+// What has been done about a change or a total.
+fn progress_lines(applied: [Ruling], due: Decision) -> List<Text> {
+  var lines = applied.map(
+    ruling => "    ruling {ruling.reference}: {outcome_words(ruling.outcome.as_outcome)}"
+  )
+  if due == :settled(:nothing) { lines.push("    already notified") }
+  lines
 }
 
 fn total_lines(reached: ReachedTotal) -> List<Text> {
-  ["  {total_words(reached)}"] + reached.rulings.map(ruling_line)
+  ["  {total_words(reached)}"] + progress_lines(reached.rulings, reached.due)
 }
 
 fn finding_lines(finding: Finding) -> List<Text> {
@@ -75,7 +80,9 @@ fn finding_lines(finding: Finding) -> List<Text> {
   functions = finding.impact.functions
   if not functions.is_empty() { lines.push("    affects {functions.join(", ")}") }
   lines += finding.reasons.map(reason => "    {reason_words(reason)}")
-  lines + finding.rulings.map(ruling_line)
+  lines += progress_lines(finding.rulings, finding.due)
+  if finding.is_correction { lines.push("    corrects the notification") }
+  lines
 }
 
 fn market_lines(assessment: Assessment, proposed: Str) -> List<Text> {
@@ -83,8 +90,15 @@ fn market_lines(assessment: Assessment, proposed: Str) -> List<Text> {
   var lines: List<Text> = [
     "{assessment.market} ({assessment.approved} -> {proposed}): {decision_words(found.decision)}",
   ]
+  if assessment.notified is some(version) {
+    lines.push("  Due now, after notifying {version}: {decision_words(found.due)}")
+  }
+
   for finding in found.findings { lines += finding_lines(finding) }
   for reached in found.totals { lines += total_lines(reached) }
+
+  if not found.withdrawn.is_empty() { lines.push("  Withdrawn, so notify:") }
+  for change in found.withdrawn { lines.push("    {change_words(change)}") }
 
   if not assessment.stale_tests.is_empty() { lines.push("  Tests that no longer apply:") }
   for stale in assessment.stale_tests {

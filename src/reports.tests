@@ -72,6 +72,10 @@ fn expected_text(assessment: Assessment, proposed: Str) -> Text {
   found = assessment.review
   var text =
     "{assessment.market} ({assessment.approved} -> {proposed}): {wording(found.decision).0}\n"
+  if assessment.notified is some(version) {
+    text += "  Due now, after notifying {version}: {wording(found.due).0}\n"
+  }
+
   for finding in found.findings {
     change = finding.impact.change
     text += "  {change.place.part}, {change.place.attribute}: "
@@ -82,6 +86,8 @@ fn expected_text(assessment: Assessment, proposed: Str) -> Text {
 
     for reason in finding.reasons { text += "    {reason_text(reason)}\n" }
     text += rulings_text(finding.rulings)
+    if wording(finding.due).1 == "nothing" { text += "    already notified\n" }
+    if finding.is_correction { text += "    corrects the notification\n" }
   }
 
   for reached in found.totals {
@@ -89,6 +95,13 @@ fn expected_text(assessment: Assessment, proposed: Str) -> Text {
     text += "  {reached.table}, total of {reached.total.at_least} or more ({count}): "
     text += "{outcome_text(reached.total.outcome)}\n"
     text += rulings_text(reached.rulings)
+    if wording(reached.due).1 == "nothing" { text += "    already notified\n" }
+  }
+
+  for at, change in found.withdrawn {
+    if at == 0 { text += "  Withdrawn, so notify:\n" }
+    text += "    {change.place.part}, {change.place.attribute}: "
+    text += "{value_text(change.before)} -> {value_text(change.after)}\n"
   }
 
   for at, stale in assessment.stale_tests {
@@ -111,8 +124,11 @@ data SeenMarket {
   approved: Text,
   decision: Text,
   at_least: Text,
+  due: Text,
+  due_at_least: Text,
   changes: List<SeenChange>,
   totals: List<SeenTotal>,
+  withdrawn: List<SeenWithdrawal>,
   stale_tests: List<SeenTest>,
 }
 
@@ -124,11 +140,21 @@ data SeenChange {
   functions: List<Name>,
   decision: Text,
   at_least: Text,
+  due: Text,
   reasons: List<Text>,
   rulings: List<Name>,
 }
 
-data SeenTotal { table: Text, changes: Int, total: Total, decision: Text, rulings: List<Name> }
+data SeenTotal {
+  table: Text,
+  changes: Int,
+  total: Total,
+  decision: Text,
+  due: Text,
+  rulings: List<Name>,
+}
+
+data SeenWithdrawal { part: Text, attribute: Text, told: Value? }
 data SeenTest { name: Text, version: Text, changed_parts: List<Name> }
 
 fn expected_entry(assessment: Assessment) -> SeenMarket {
@@ -138,6 +164,8 @@ fn expected_entry(assessment: Assessment) -> SeenMarket {
     approved: assessment.approved,
     decision: wording(found.decision).1,
     at_least: wording(found.decision).2,
+    due: wording(found.due).1,
+    due_at_least: wording(found.due).2,
     changes: found.findings.map(finding => SeenChange {
       part: finding.impact.change.place.part,
       attribute: finding.impact.change.place.attribute,
@@ -146,6 +174,7 @@ fn expected_entry(assessment: Assessment) -> SeenMarket {
       functions: finding.impact.functions,
       decision: wording(finding.decision).1,
       at_least: wording(finding.decision).2,
+      due: wording(finding.due).1,
       reasons: finding.reasons.map(reason_text),
       rulings: finding.rulings.map(ruling => ruling.reference),
     }),
@@ -154,7 +183,13 @@ fn expected_entry(assessment: Assessment) -> SeenMarket {
       changes: reached.changes,
       total: reached.total,
       decision: wording(reached.decision).1,
+      due: wording(reached.due).1,
       rulings: reached.rulings.map(ruling => ruling.reference),
+    }),
+    withdrawn: found.withdrawn.map(change => SeenWithdrawal {
+      part: change.place.part,
+      attribute: change.place.attribute,
+      told: change.before,
     }),
     stale_tests: assessment.stale_tests.map(stale => SeenTest {
       name: stale.completed.name,
@@ -187,6 +222,19 @@ test "both reports show each of the eight decisions" {
   }
 
   expect seen.size == 8
+}
+
+test "both reports show every way that a ruling or a notification can appear" {
+  var written = ""
+  for seed in 0..300 {
+    assessments = Dossier(random_records(u32(seed))).assess("C")
+    expect_full_reports(assessments, "C")
+    written += report.text(assessments, "C")
+  }
+
+  for words in ["ruling SR", "already notified", "corrects the", "Withdrawn, so"] {
+    expect written.contains(words)
+  }
 }
 
 const many = 30
