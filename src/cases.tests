@@ -44,7 +44,7 @@ fn ruling(subject: Str, outcome: Str, version: Str = "B", reference: Str = "SR-1
     """
 }
 
-fn ruled(listed: [Text]) -> Text { "\"rulings\": [{listed.join(", ")}]" }
+fn ruled(given: [Text]) -> Text { "\"rulings\": [{given.join(", ")}]" }
 
 fn notified(version: Str, from: Str = "A") -> Text {
   "\"notified\": \{\"from\": \"{from}\", \"version\": \"{version}\"}"
@@ -76,7 +76,58 @@ fn check(input: Str, version: Str, position: Int = 0) -> json.Tree {
   json.parse(ended.stdout).at("markets").item(position).tree()
 }
 
-fn decision_on(input: Str, version: Str) -> Text { check(input, version).at("decision").text() }
+// Returns the decision and what's due.
+fn answer(input: Str, version: Str, position: Int = 0) -> (Text, Text) {
+  entry = check(input, version, position)
+  (entry.at("decision").text(), entry.at("due").text())
+}
+
+fn listed(input: Str, version: Str, list: Str, field: Str) -> List<Text> {
+  check(input, version).at(list).items().map(item => item.at(field).text())
+}
+
+fn withdrawn(input: Str, version: Str) -> Text {
+  json.encode(check(input, version).at("withdrawn").tree())
+}
+
+test "case 1: a notified change isn't due again, in that market" with scenarios {
+  later = [meter(supplier: "S2"), meter(supplier: "S2", colour: "grey")]
+  input = device(later, [market([notified("B")]), market([])])
+  since_approved = device(later, [market([notified("B")], approved: "B")])
+  with_tool(() => {
+    expect answer(input, "B") == ("notify", "nothing")
+    expect answer(input, "C") == ("notify", "document")
+    expect answer(input, "B", position: 1) == ("notify", "notify")
+    expect answer(input, "C", position: 1) == ("notify", "notify")
+    expect answer(since_approved, "C") == ("document", "document")
+    expect not run_command("- C", input: since_approved).stdout.contains("Due now")
+  })
+}
+
+test "case 2: undoing a change that had to be notified is a withdrawal" with scenarios {
+  later = [meter(supplier: "S2"), meter(), meter(colour: "grey")]
+  input = device(later, [market([notified("B")])])
+  told_of_colour = device(later, [market([notified("D")])])
+  supplier = `[{"part":"battery","attribute":"supplier","told":"S2"}]`
+  with_tool(() => {
+    expect answer(input, "D") == ("document", "notify")
+    expect listed(input, "D", "changes", "attribute") == ["colour"]
+    expect withdrawn(input, "D") == supplier
+    expect answer(input, "A") == ("nothing", "notify")
+    expect withdrawn(input, "A") == supplier
+    expect answer(told_of_colour, "A") == ("nothing", "nothing")
+    expect withdrawn(told_of_colour, "A") == "[]"
+  })
+}
+
+test "a market can be told that it's back at its approved version" with scenarios {
+  input = device([meter(supplier: "S2")], [market([notified("A")])])
+  with_tool(() => {
+    expect run_command("- A", input: input).stdout
+      == "EU (A -> A): nothing to file\n  Due now, after notifying A: nothing to file\n"
+    expect answer(input, "B") == ("notify", "notify")
+  })
+}
 
 test "case 3: a ruling settles only the very change that it was about" with scenarios {
   input = device(
@@ -95,11 +146,35 @@ test "case 3: a ruling settles only the very change that it was about" with scen
     ],
   )
   with_tool(() => {
-    expect decision_on(input, "B") == "document"
-    expect decision_on(input, "C") == "document"
-    expect decision_on(input, "D") == "specialist"
-    expect decision_on(input, "E") == "specialist"
-    expect check(input, "B", position: 1).at("decision").text() == "specialist"
+    expect answer(input, "B") == ("document", "document")
+    expect answer(input, "C") == ("document", "document")
+    expect answer(input, "D") == ("specialist", "specialist")
+    expect answer(input, "E") == ("specialist", "specialist")
+    expect answer(input, "B", position: 1) == ("specialist", "specialist")
+  })
+}
+
+test "case 4: neither a ruling nor a notification avoids an approval" with scenarios {
+  entries = [ruled([ruling(`"part": "case", "attribute": "wall_mm"`, "document")]), notified("B")]
+  input = device(
+    [meter(wall_mm: "1.08")],
+    [market(entries, fifth_row: `{"attribute": "wall_mm", "outcome": "specialist"}`)],
+  )
+  with_tool(() => {
+    expect answer(input, "B") == ("seek_approval", "seek_approval")
+  })
+}
+
+test "case 5: a total is due unless the notification covers every change" with scenarios {
+  input = device(
+    [meter(colour: "grey", wall_mm: "1.02"), meter(colour: "grey", wall_mm: "1.04")],
+    [market([notified("B")], total: `{"at_least": 2, "outcome": "notify"}`)],
+  )
+  with_tool(() => {
+    expect answer(input, "B") == ("notify", "nothing")
+    expect answer(input, "C") == ("notify", "notify")
+    expect listed(input, "C", "changes", "due") == ["nothing", "document"]
+    expect listed(input, "C", "totals", "due") == ["notify"]
   })
 }
 
@@ -114,12 +189,24 @@ test "case 5: a ruling on a table settles its total while it covers every change
     ],
   )
   with_tool(() => {
-    expect decision_on(input, "B") == "document"
-    expect decision_on(input, "C") == "specialist"
+    expect answer(input, "B") == ("document", "document")
+    expect answer(input, "C") == ("specialist", "specialist")
     expect run_command("- B", input: input).stdout.ends_with(
       "  Changes, total of 2 or more (2 changes): ask a specialist\n"
         + "    ruling SR-1: document internally\n"
     )
+  })
+}
+
+test "case 6: a new value corrects the one that was notified" with scenarios {
+  both = [ruling(on_mah, "notify"), ruling(on_mah, "document", version: "C", reference: "SR-2")]
+  input = device([meter(mah: 225), meter(mah: 222)], [market([ruled(both), notified("B")])])
+  with_tool(() => {
+    expect answer(input, "B") == ("notify", "nothing")
+    expect answer(input, "C") == ("document", "notify")
+    expect withdrawn(input, "C") == "[]"
+    expect run_command("- C", input: input).stdout
+      .ends_with("    ruling SR-2: document internally\n    corrects the notification\n")
   })
 }
 
@@ -165,5 +252,29 @@ test "case 7: a ruling with a mistake is refused, even if it has no effect" with
   with_tool(() => {
     expect run_command("- B", input: input)
       == CommandResult { exit_code: 1, stderr: "filing-check: markets.EU.rulings[1]{message}\n" }
+  })
+}
+
+const case_8_report = `
+  EU (A -> C): notify
+    Due now, after notifying B: notify
+    battery, mah: 220 -> 225
+      affects measure
+      no row fits this change to a hardware part that affects measure: ask a specialist
+      ruling SR-1: notify
+      already notified
+    case, colour: "white" -> "grey"
+      Changes, row 2: document internally
+    Withdrawn, so notify:
+      battery, supplier: "S2" -> "S1"
+  `
+
+test "case 8: the text report" with scenarios {
+  input = device(
+    [meter(supplier: "S2", mah: 225), meter(mah: 225, colour: "grey")],
+    [market([notified("B"), ruled([ruling(on_mah, "notify")])])],
+  )
+  with_tool(() => {
+    expect run_command("- C", input: input) == CommandResult { stdout: "{case_8_report}\n" }
   })
 }
