@@ -54,3 +54,31 @@ expect_lines 8000 ', run on '
 
 expect_lines 80000 '"attribute": "a0"'
 expect_lines 8000 '"changed_parts": '
+
+# The four markets that approved v3 were told of v4, and the four that approved v2 were told of v3.
+# Each of the eight has a ruling on every change that it was told of, and one on its table.
+awk '/"approved": "v[23]"/ {
+  match($0, /"approved": "v/)
+  from = substr($0, RSTART + RLENGTH, 1)
+  entry = "\"from\": \"v" from "\", \"version\": \"v" (from + 1) "\""
+  printf "%s\"notified\": {%s}, \"rulings\": [\n", substr($0, 1, RSTART - 1), entry
+  for (p = 0; p < 5000; p++) {
+    printf "{%s, \"reference\": \"SR-%d\", \"outcome\": \"notify\", ", entry, p
+    printf "\"part\": \"p%d\", \"attribute\": \"a0\"},\n", p
+  }
+  printf "{%s, \"reference\": \"SR\", \"outcome\": \"notify\", \"table\": \"T\"}], ", entry
+  $0 = substr($0, RSTART)
+}
+{ print }' large.json > recorded.json
+
+"$PROGRAM" recorded.json v4 > report
+
+expect_lines 4 '^  Due now, after notifying v4: nothing to file$'
+expect_lines 4 '^  Due now, after notifying v3: notify$'
+expect_lines 20000 '^    ruling SR-[0-9]*: notify$'
+expect_lines 20000 '^    already notified$'
+expect_lines 20000 '^    corrects the notification$'
+
+"$PROGRAM" recorded.json v2 --json > report
+
+expect_lines 20000 '"told": '
