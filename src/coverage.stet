@@ -11,14 +11,27 @@ pub type Coverage { listed: Map<Place, Impact> }
 
 pub fn Coverage.new(approved: Design, version: Design, functions: [Name]) -> Coverage {
   claim every change: Impact {
-    result.covers(change) == would_list(change, approved, version, functions)
+    result.has(change) == would_list(change, approved, version, functions)
   }
 
   impacts = trace_changes(approved, version, functions)
-  Coverage { listed: Map.of(impacts, listed => (listed.change.place, listed)) }
+  listed = Map.of(impacts, found => (found.change.place, found))
+  prove every place: Place {
+    listed.has(place) == (approved.value(place) != version.value(place))
+  }
+
+  prove every place, found in listed {
+    found.change.place == place
+      and found.change.after == version.value(place)
+      and impact.is_exactly_traced(found, approved, version, functions)
+  }
+
+  Coverage { listed }
 }
 
 pub fn Coverage.covers(self, change: Impact) -> Bool {
+  claim result == @has(change)
+
   listed = @listed.get(change.change.place) else return false
   listed.change.after == change.change.after
     and Set.of(listed.kinds) == Set.of(change.kinds)
@@ -27,7 +40,26 @@ pub fn Coverage.covers(self, change: Impact) -> Bool {
 
 // Whether it covers every change that the table's totals count.
 pub fn Coverage.covers_totals(self, counted: Table, findings: [Finding]) -> Bool {
+  claim result == @has_all(counted, findings)
+
   findings.all(finding => @covers(finding.impact) or not counted.applies_to(finding.impact))
+}
+
+// What covering means, for the claims.
+
+pub spec fn Coverage.has(self, change: Impact) -> Bool {
+  @listed.get(change.change.place) is some(listed)
+    and listed.change.after == change.change.after
+    and (every kind: Name { listed.kinds.has(kind) == change.kinds.has(kind) })
+    and every function: Name {
+      listed.functions.has(function) == change.functions.has(function)
+    }
+}
+
+pub spec fn Coverage.has_all(self, counted: Table, findings: [Finding]) -> Bool {
+  every finding in findings {
+    if counted.applies_to(finding.impact) { @has(finding.impact) }
+  }
 }
 
 // Whether checking the version would list the same part, attribute, new value, kinds and functions.

@@ -60,17 +60,21 @@ pub fn strictest(outcomes: [Outcome]) -> Decision {
   if outcomes.has(:specialist) { :specialist(filing) } else { :settled(filing) }
 }
 
+// Whether the decision does all that any of the others does, and asks for nothing else.
+pub spec fn Decision.combines(self, others: [Decision]) -> Bool {
+  every outcome: Outcome {
+    (every other in others {
+      if other.honors(outcome) { @honors(outcome) }
+    })
+      and (if @asks_for(outcome) {
+        any other in others { other.asks_for(outcome) }
+      })
+  }
+}
+
 // Returns the strictest filing of any of the decisions, and refers to a specialist if any does.
 pub fn combine(decisions: [Decision]) -> Decision {
-  claim every outcome: Outcome {
-    every decided in decisions {
-      if decided.honors(outcome) { result.honors(outcome) }
-    }
-  }
-
-  claim every outcome: Outcome {
-    if result.asks_for(outcome) { decisions.any(decided => decided.asks_for(outcome)) }
-  }
+  claim result.combines(decisions)
 
   strictest(Outcome.all.filter(outcome => decisions.any(decided => decided.asks_for(outcome))))
 }

@@ -1,11 +1,15 @@
 // Checks a device's records, and assesses a version in every market.
 
+import ./coverage { would_list }
+import ./decision { Outcome }
 import ./design { Design, Name }
 import ./evidence { StaleTest, is_outdated, stale_tests }
+import ./impact { Impact }
 import ./notification { review_after_notifying }
 import ./records { Market, Mistake, Records }
-import ./review { Review, review }
-import ./rulings { Rulings }
+import ./review { Review, lists_changes, review, rulings_only_add }
+import ./rulings { Ruling, Rulings }
+import ./tables { calls_for }
 
 // Records that have no mistakes.
 pub type Dossier { pub readonly records: Records }
@@ -37,6 +41,7 @@ spec fn Assessment.is_for(self, name: Name, supplied: Records, proposed: Design)
     and supplied.markets.get(name) is some(market)
     and @approved == market.approved
     and @notified == market.notified_version()
+    and review_market(market, supplied.designs, supplied.functions.keys(), proposed) returns _
     and identical(
       @review,
       review_market(market, supplied.designs, supplied.functions.keys(), proposed),
@@ -108,23 +113,120 @@ fn Dossier.assess_market(self, name: Name, proposed: Design, stale: [StaleTest])
   }
 }
 
+// Reviews the proposed design with those of the market's own entries that are in force.
 pub fn review_market(
   market: Market,
   designs: Map<Name, Design>,
   functions: [Name],
   proposed: Design,
 ) -> Review {
+  require designs.has(market.approved), market.rulings.all(ruling => designs.has(ruling.version))
+  spec own = Rulings(market.rulings, market.approved, designs, functions)
+  spec untold = review(market.tables, designs[market.approved], proposed, functions, own)
+
+  // The decision is the same whatever the market has been told.
+  claim Rulings(market.rulings, market.approved, designs, functions) returns _
+  claim review(market.tables, designs[market.approved], proposed, functions, own) returns _
+  claim result.decision == untold.decision
+
+  claim if market.notified_version() is some(version) {
+    designs.has(version)
+      and identical(
+        result,
+        review_after_notifying(
+          designs[version],
+          market.tables,
+          designs[market.approved],
+          proposed,
+          functions,
+          own,
+        ),
+      )
+  } else {
+    identical(result, untold)
+  }
+
+  claim lists_changes(result.findings, designs[market.approved], proposed, functions)
+  claim (result.decision == :settled(:nothing)) == result.findings.is_empty()
+
+  // A ruling or a notification excuses only a change that it covers, and a ruling only its
+  // referral.
+  claim every finding in result.findings {
+    every ruling in finding.rulings { rules_on(ruling, finding.impact, market, designs, functions) }
+  }
+
+  claim every finding in result.findings {
+    every outcome: Outcome {
+      if calls_for(market.tables, finding.impact, outcome)
+          and (outcome != :specialist or finding.rulings.size == 0) {
+        result.decision.honors(outcome)
+          and (result.due.honors(outcome)
+            or has_been_told(finding.impact, market, designs, functions))
+      }
+    }
+  }
+
+  // Nothing that a market is told stands in for its approval, or for a specialist's answer.
+  claim if result.decision.least_filing() == :seek_approval {
+    result.due.least_filing() == :seek_approval
+  }
+
+  claim if result.decision is :specialist(_) { result.due is :specialist(_) }
+
   approved = designs[market.approved]
   in_force = Rulings(market.rulings, market.approved, designs, functions)
-  if market.notified_version() is some(version) {
+  found = if market.notified_version() is some(version) {
     review_after_notifying(designs[version], market.tables, approved, proposed, functions, in_force)
   } else {
     review(market.tables, approved, proposed, functions, in_force)
   }
+
+  prove every finding in found.findings { finding.follows(market.tables, in_force) }
+  prove every finding in found.findings {
+    every outcome: Outcome {
+      if finding.decision.honors(outcome) {
+        found.decision.honors(outcome)
+          and (found.due.honors(outcome)
+            or has_been_told(finding.impact, market, designs, functions))
+      }
+    }
+  }
+
+  found
+}
+
+pub spec fn rules_on(
+  ruling: Ruling,
+  change: Impact,
+  market: Market,
+  designs: Map<Name, Design>,
+  functions: [Name],
+) -> Bool {
+  market.rulings.has(ruling)
+    and ruling.part == change.change.place.part
+    and ruling.attribute == change.change.place.attribute
+    and ruling.from == market.approved
+    and designs.get(ruling.from) is some(approved)
+    and designs.get(ruling.version) is some(ruled)
+    and would_list(change, approved, ruled, functions)
+}
+
+pub spec fn has_been_told(
+  change: Impact,
+  market: Market,
+  designs: Map<Name, Design>,
+  functions: [Name],
+) -> Bool {
+  market.notified is some(latest)
+    and latest.from == market.approved
+    and designs.get(latest.from) is some(approved)
+    and designs.get(latest.version) is some(told)
+    and would_list(change, approved, told, functions)
 }
 
 // Two makers go from the same approved design to the same proposed one, under the same tables. One
-// does it at once, and the other through any versions at all. The market asks the same of both.
+// does it at once, and the other through any versions at all, with any notifications and rulings.
+// The market asks no less a filing of the second, and with no rulings, decides just the same.
 pub proof fn splitting_avoids_no_filing(
   at_once: Dossier,
   in_steps: Dossier,
@@ -137,13 +239,79 @@ pub proof fn splitting_avoids_no_filing(
   require identical(at_once.records.markets[market].tables, in_steps.records.markets[market].tables)
   require identical(at_once.approved_design(market), in_steps.approved_design(market))
   require identical(at_once.records.designs[version], in_steps.records.designs[version])
+  require at_once.records.markets[market].rulings.is_empty()
 
-  claim every combined in at_once.assess(version) {
-    every last_step in in_steps.assess(version) {
-      if combined.market == market and last_step.market == market {
-        last_step.review.decision == combined.review.decision
+  claim if at_once.assess(version) returns whole {
+    if in_steps.assess(version) returns split {
+      every combined in whole {
+        every last_step in split {
+          if combined.market == market and last_step.market == market {
+            asks_no_less(last_step.review, combined.review, in_steps.records.markets[market])
+          }
+        }
       }
     }
+  }
+
+  direct = at_once.records.markets[market]
+  stepped = in_steps.records.markets[market]
+  functions = at_once.records.functions.keys()
+  proposed = at_once.records.designs[version]
+  if review_market(direct, at_once.records.designs, functions, proposed) returns _
+      and review_market(stepped, in_steps.records.designs, functions, proposed) returns _ {
+    steps_ask_no_less(
+      direct, at_once.records.designs, stepped, in_steps.records.designs, functions, proposed,
+    )
+  }
+}
+
+spec fn asks_no_less(last_step: Review, combined: Review, stepped: Market) -> Bool {
+  last_step.decision.least_filing().rank >= combined.decision.least_filing().rank
+    and (if combined.decision.least_filing() == :seek_approval {
+      last_step.due.least_filing() == :seek_approval
+    })
+    and if stepped.rulings.is_empty() { last_step.decision == combined.decision }
+}
+
+proof fn steps_ask_no_less(
+  direct: Market,
+  direct_designs: Map<Name, Design>,
+  stepped: Market,
+  stepped_designs: Map<Name, Design>,
+  functions: [Name],
+  proposed: Design,
+) {
+  require direct.rulings.is_empty(), identical(direct.tables, stepped.tables)
+  require direct_designs.has(direct.approved), stepped_designs.has(stepped.approved)
+  require identical(direct_designs[direct.approved], stepped_designs[stepped.approved])
+  require stepped.rulings.all(ruling => stepped_designs.has(ruling.version))
+  require review_market(direct, direct_designs, functions, proposed) returns _
+  require review_market(stepped, stepped_designs, functions, proposed) returns _
+  claim asks_no_less(
+    review_market(stepped, stepped_designs, functions, proposed),
+    review_market(direct, direct_designs, functions, proposed),
+    stepped,
+  )
+
+  approved = direct_designs[direct.approved]
+  unruled = Rulings(direct.rulings, direct.approved, direct_designs, functions)
+  ruled = Rulings(stepped.rulings, stepped.approved, stepped_designs, functions)
+  plain = review(direct.tables, approved, proposed, functions, unruled)
+  found = review(direct.tables, approved, proposed, functions, ruled)
+  prove every outcome: Outcome {
+    if (outcome != :specialist or stepped.rulings.is_empty()) and plain.decision.asks_for(outcome) {
+      found.decision.honors(outcome)
+    }
+  } by {
+    rulings_only_add(direct.tables, plain, unruled, found, ruled, outcome)
+  }
+
+  prove every outcome: Outcome {
+    if stepped.rulings.is_empty() and found.decision.asks_for(outcome) {
+      plain.decision.honors(outcome)
+    }
+  } by {
+    rulings_only_add(direct.tables, found, ruled, plain, unruled, outcome)
   }
 }
 

@@ -3,11 +3,16 @@
 // These are worded from the designs and the rows alone. They don't use the review's own kinds and
 // functions, or the ranks of the filings, so a mistake in those can't excuse itself.
 
+import ./coverage { would_list }
 import ./decision { Decision, Outcome }
 import ./design { Design, Name, Place }
-import ./impact { has_kind }
+import ./dossier { has_been_told, review_market, rules_on }
+import ./impact { Impact, has_kind, is_exactly_traced }
 import ./links { leads_to }
-import ./review { review }
+import ./notification { review_after_notifying }
+import ./records { Market }
+import ./review { Finding, change_has_a_finding, review }
+import ./rulings { Rulings }
 import ./tables { Row, Situation, Table }
 
 // Whether the row's attribute, kind and function all fit a change at this place.
@@ -24,49 +29,173 @@ spec fn foresees(row: Row, place: Place, kind: Name, within: Design) -> Bool {
   has_kind(within, place.part, kind) and is_about(row, place, within, within)
 }
 
+// Whether going from the approved design to either of the others is the very same change here.
+spec fn is_same_change(
+  place: Place,
+  approved: Design,
+  one: Design,
+  other: Design,
+  functions: [Name],
+) -> Bool {
+  one.value(place) == other.value(place)
+    and (every kind: Name {
+      has_kind(approved, place.part, kind)
+        or has_kind(one, place.part, kind) == has_kind(other, place.part, kind)
+    })
+    and every function in functions {
+      leads_to(place.part, function, approved, one)
+        == leads_to(place.part, function, approved, other)
+    }
+}
+
+// Whether the market has a ruling on this very change, from the version that it now approves.
+spec fn is_ruled(
+  market: Market,
+  designs: Map<Name, Design>,
+  functions: [Name],
+  proposed: Design,
+  place: Place,
+) -> Bool {
+  any ruling in market.rulings {
+    ruling.from == market.approved
+      and ruling.part == place.part
+      and ruling.attribute == place.attribute
+      and designs.get(ruling.from) is some(approved)
+      and designs.get(ruling.version) is some(ruled)
+      and is_same_change(place, approved, ruled, proposed, functions)
+  }
+}
+
+// Whether the market's latest notification had this very change, from the version that it now
+// approves.
+spec fn is_told(
+  market: Market,
+  designs: Map<Name, Design>,
+  functions: [Name],
+  proposed: Design,
+  place: Place,
+) -> Bool {
+  market.notified is some(latest)
+    and latest.from == market.approved
+    and designs.get(latest.from) is some(approved)
+    and designs.get(latest.version) is some(told)
+    and is_same_change(place, approved, told, proposed, functions)
+}
+
+// Sound records have every version that they name.
+spec fn has_versions(market: Market, designs: Map<Name, Design>) -> Bool {
+  designs.has(market.approved) and every ruling in market.rulings { designs.has(ruling.version) }
+}
+
 // A row that only fits with some facts from each design is no excuse. Nor is one about the part's
-// other kind.
+// other kind, a ruling on any other change, or a notification.
 pub proof fn unforeseen_change_is_never_settled(
-  market_tables: [Table],
+  market: Market,
+  designs: Map<Name, Design>,
+  functions: [Name],
   approved: Design,
   proposed: Design,
-  functions: [Name],
   place: Place,
   kind: Name,
 ) {
+  require has_versions(market, designs), identical(designs[market.approved], approved)
   require approved.value(place) != proposed.value(place)
   require has_kind(approved, place.part, kind) or has_kind(proposed, place.part, kind)
-  require every each_table in market_tables {
+  require every each_table in market.tables {
     every row in each_table.rows {
       not foresees(row, place, kind, approved) and not foresees(row, place, kind, proposed)
     }
   }
 
-  claim review(market_tables, approved, proposed, functions).decision is :specialist(_)
+  require not is_ruled(market, designs, functions, proposed, place)
+  require review_market(market, designs, functions, proposed) returns _
+  claim review_market(market, designs, functions, proposed).decision is :specialist(_)
+  claim review_market(market, designs, functions, proposed).due is :specialist(_)
 
-  found = review(market_tables, approved, proposed, functions)
-  prove any finding in found.findings { finding.impact.change.place == place }
+  found = review_market(market, designs, functions, proposed)
+  change_has_a_finding(found.findings, approved, proposed, functions, place)
+  prove every finding in found.findings {
+    if finding.impact.change.place == place { finding.rulings.size == 0 }
+  } by {
+    entries_are_about_it(market, designs, functions, proposed, finding)
+  }
+
   prove every finding in found.findings {
     if finding.impact.change.place == place {
-      tables.calls_for(market_tables, finding.impact, :specialist)
+      tables.calls_for(market.tables, finding.impact, :specialist)
     }
   } by {
     if finding.impact.idle_kinds.has(kind) {
-      tables.no_row_leaves_a_gap(market_tables, finding.impact, Situation { kind, function: none })
+      tables.no_row_leaves_a_gap(market.tables, finding.impact, Situation { kind, function: none })
     } else {
       prove every function in functions {
         if (has_kind(approved, place.part, kind)
               and leads_to(place.part, function, approved, approved))
             or (has_kind(proposed, place.part, kind)
               and leads_to(place.part, function, proposed, proposed)) {
-          tables.is_unclassified(market_tables, finding.impact)
+          tables.is_unclassified(market.tables, finding.impact)
         }
       } by {
         links.own_chain_counts(place.part, function, approved, proposed)
-        tables.no_row_leaves_a_gap(market_tables, finding.impact, Situation { kind, function })
+        tables.no_row_leaves_a_gap(market.tables, finding.impact, Situation { kind, function })
       }
     }
   }
+}
+
+// An entry that covers a finding is about the very same change.
+proof fn entries_are_about_it(
+  market: Market,
+  designs: Map<Name, Design>,
+  functions: [Name],
+  proposed: Design,
+  finding: Finding,
+) {
+  require designs.has(market.approved)
+  require is_exactly_traced(finding.impact, designs[market.approved], proposed, functions)
+  require finding.impact.change.after == proposed.value(finding.impact.change.place)
+  require every ruling in finding.rulings {
+    rules_on(ruling, finding.impact, market, designs, functions)
+  }
+
+  claim finding.rulings.size == 0
+    or is_ruled(market, designs, functions, proposed, finding.impact.change.place)
+  claim if has_been_told(finding.impact, market, designs, functions) {
+    is_told(market, designs, functions, proposed, finding.impact.change.place)
+  }
+
+  if finding.rulings.size > 0 {
+    covered_is_same(
+      finding.impact,
+      designs[market.approved],
+      designs[finding.rulings[0].version],
+      proposed,
+      functions,
+    )
+  }
+
+  if market.notified is some(latest) and has_been_told(finding.impact, market, designs, functions) {
+    covered_is_same(
+      finding.impact,
+      designs[market.approved],
+      designs[latest.version],
+      proposed,
+      functions,
+    )
+  }
+}
+
+proof fn covered_is_same(
+  change: Impact,
+  approved: Design,
+  version: Design,
+  proposed: Design,
+  functions: [Name],
+) {
+  require is_exactly_traced(change, approved, proposed, functions)
+  require change.change.after == proposed.value(change.change.place)
+  require would_list(change, approved, version, functions)
+  claim is_same_change(change.change.place, approved, version, proposed, functions)
 }
 
 spec fn does_at_least(decided: Decision, outcome: Outcome) -> Bool {
@@ -79,44 +208,123 @@ spec fn does_at_least(decided: Decision, outcome: Outcome) -> Bool {
 }
 
 // Sound records declare every function that a row names.
-pub proof fn required_filing_is_never_missed(
+spec fn is_required_by(
+  row: Row,
   market_tables: [Table],
+  place: Place,
   approved: Design,
-  proposed: Design,
+  version: Design,
   functions: [Name],
+) -> Bool {
+  approved.value(place) != version.value(place)
+    and (any each_table in market_tables {
+      any listed in each_table.rows { identical(listed, row) }
+    })
+    and is_about(row, place, approved, version)
+    and row.action is none
+    and row.size is none
+    and if row.function is some(function) { functions.has(function) }
+}
+
+// A ruling can only stand in for a specialist. A notification can only stand in for documenting or
+// notifying, and only of the very change that it had.
+pub proof fn required_filing_is_never_missed(
+  market: Market,
+  designs: Map<Name, Design>,
+  functions: [Name],
+  proposed: Design,
   place: Place,
   row: Row,
 ) {
-  require approved.value(place) != proposed.value(place)
-  require any each_table in market_tables {
-    any listed in each_table.rows { identical(listed, row) }
+  require has_versions(market, designs)
+  require is_required_by(row, market.tables, place, designs[market.approved], proposed, functions)
+  require row.outcome != :specialist or not is_ruled(market, designs, functions, proposed, place)
+  require review_market(market, designs, functions, proposed) returns _
+  claim does_at_least(review_market(market, designs, functions, proposed).decision, row.outcome)
+  claim does_at_least(review_market(market, designs, functions, proposed).due, row.outcome)
+    or (row.outcome is :document | :notify and is_told(market, designs, functions, proposed, place))
+
+  found = review_market(market, designs, functions, proposed)
+  change_has_a_finding(found.findings, designs[market.approved], proposed, functions, place)
+  prove every finding in found.findings {
+    if finding.impact.change.place == place {
+      found.decision.honors(row.outcome)
+        and (found.due.honors(row.outcome) or is_told(market, designs, functions, proposed, place))
+    }
+  } by {
+    row_is_called_for(
+      row,
+      market.tables,
+      finding.impact,
+      designs[market.approved],
+      proposed,
+      functions,
+    )
+    entries_are_about_it(market, designs, functions, proposed, finding)
+  }
+}
+
+proof fn row_is_called_for(
+  row: Row,
+  market_tables: [Table],
+  change: Impact,
+  approved: Design,
+  version: Design,
+  functions: [Name],
+) {
+  require is_exactly_traced(change, approved, version, functions)
+  require is_required_by(row, market_tables, change.change.place, approved, version, functions)
+  claim tables.calls_for(market_tables, change, row.outcome)
+}
+
+// A market is never left believing in a value that it had to be told of, whatever the rulings say.
+pub proof fn outdated_notification_is_never_left_standing(
+  market_tables: [Table],
+  approved: Design,
+  told: Design,
+  proposed: Design,
+  functions: [Name],
+  in_force: Rulings,
+  place: Place,
+  row: Row,
+) {
+  require is_required_by(row, market_tables, place, approved, told, functions)
+  require row.outcome is :notify | :seek_approval, proposed.value(place) != told.value(place)
+  require review_after_notifying(
+    told, market_tables, approved, proposed, functions, in_force,
+  ) returns _
+  claim does_at_least(
+    review_after_notifying(told, market_tables, approved, proposed, functions, in_force).due,
+    :notify,
+  )
+
+  found = review_after_notifying(told, market_tables, approved, proposed, functions, in_force)
+  as_told = review(market_tables, approved, told, functions, in_force)
+  change_has_a_finding(as_told.findings, approved, told, functions, place)
+  prove every finding in as_told.findings {
+    if finding.impact.change.place == place { finding.decision.honors(row.outcome) }
+  } by {
+    row_is_called_for(row, market_tables, finding.impact, approved, told, functions)
   }
 
-  require is_about(row, place, approved, proposed), row.action is none, row.size is none
-  require if row.function is some(function) { functions.has(function) }
-  claim does_at_least(review(market_tables, approved, proposed, functions).decision, row.outcome)
-
-  found = review(market_tables, approved, proposed, functions)
-  prove any finding in found.findings { finding.impact.change.place == place }
-
-  prove any finding in found.findings {
-    tables.calls_for(market_tables, finding.impact, row.outcome)
-  }
+  prove found.due.honors(:notify)
 }
 
 // This compares whole parts, so it would notice an attribute that a lookup had overlooked.
 pub proof fn changed_part_is_never_passed_over(
-  market_tables: [Table],
-  approved: Design,
-  proposed: Design,
+  market: Market,
+  designs: Map<Name, Design>,
   functions: [Name],
+  proposed: Design,
   part: Name,
 ) {
-  require approved.parts.get(part) != proposed.parts.get(part)
-  claim review(market_tables, approved, proposed, functions).decision != :settled(:nothing)
-  claim any finding in review(market_tables, approved, proposed, functions).findings {
+  require has_versions(market, designs)
+  require designs[market.approved].parts.get(part) != proposed.parts.get(part)
+  require review_market(market, designs, functions, proposed) returns _
+  claim review_market(market, designs, functions, proposed).decision != :settled(:nothing)
+  claim any finding in review_market(market, designs, functions, proposed).findings {
     finding.impact.change.place.part == part
   }
 
-  design.some_attribute_differs(approved, proposed, part)
+  design.some_attribute_differs(designs[market.approved], proposed, part)
 }

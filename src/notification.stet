@@ -1,9 +1,9 @@
 // What's still due in a market that has been told of a version.
 
-import ./coverage { Coverage }
-import ./decision { Decision, combine }
+import ./coverage { Coverage, would_list }
+import ./decision { Decision, Outcome, combine }
 import ./design { Change, Design, Name, Place }
-import ./review { Finding, ReachedTotal, Review, review }
+import ./review { Finding, ReachedTotal, Review, change_has_a_finding, lists_changes, review }
 import ./rulings { Rulings }
 import ./tables { Table }
 
@@ -17,17 +17,33 @@ fn still_due(decided: Decision, is_covered: Bool) -> Decision {
 
 // Returns what the market has to be told is no longer so, from the told value to the proposed one.
 fn corrections(told: [Finding], proposed: Design) -> List<Change> {
-  told
-    .filter(finding => finding.decision != :settled(:document))
-    .map(finding => Change {
-      place: finding.impact.change.place,
-      before: finding.impact.change.after,
-      after: proposed.value(finding.impact.change.place),
-    })
-    .filter(change => change.before != change.after)
+  claim every change in result {
+    any finding in told { is_corrected_by(change, finding, proposed) }
+  }
+
+  claim every finding in told {
+    if needs_correcting(finding, proposed) {
+      any change in result { is_corrected_by(change, finding, proposed) }
+    }
+  }
+
+  var found = List<Change>()
+  for finding in told {
+    change = finding.impact.change
+    value = proposed.value(change.place)
+    if finding.decision != :settled(:document) and value != change.after {
+      found.push(Change { place: change.place, before: change.after, after: value })
+    }
+  }
+
+  found
 }
 
 fn with_due(take finding: Finding, told: Coverage, corrected: Set<Place>) -> Finding {
+  claim differs_only_in_due(result, old finding)
+  claim result.is_correction == corrected.has(result.impact.change.place)
+  claim has_right_due(result, told.has(result.impact))
+
   is_correction = corrected.has(finding.impact.change.place)
   due = if is_correction {
     combine([finding.decision, :settled(:notify)])
@@ -36,6 +52,41 @@ fn with_due(take finding: Finding, told: Coverage, corrected: Set<Place>) -> Fin
   }
 
   Finding { ..finding, due, is_correction }
+}
+
+fn totals_with_due(found: Review, market_tables: [Table], told: Coverage) -> List<ReachedTotal> {
+  claim result.size == found.totals.size and every at, reached in found.totals {
+    result[at] == ReachedTotal { ..reached, due: result[at].due }
+  }
+
+  claim every reached in result {
+    is_left(reached.due, reached.decision, every counted in market_tables {
+      if counted.name == reached.table { told.has_all(counted, found.findings) }
+    })
+  }
+
+  untold_tables = market_tables.filter_map(
+    counted => if told.covers_totals(counted, found.findings) { none } else { counted.name }
+  )
+  prove every name: Name {
+    untold_tables.has(name) == any counted in market_tables {
+      counted.name == name and not told.has_all(counted, found.findings)
+    }
+  }
+
+  found.totals.map(reached => ReachedTotal {
+    ..reached,
+    due: still_due(reached.decision, not untold_tables.has(reached.table)),
+  })
+}
+
+fn market_due(findings: [Finding], totals: [ReachedTotal], withdrawn: [Change]) -> Decision {
+  claim adds_up(result, findings, totals, withdrawn)
+
+  of_findings = combine(findings.map(finding => finding.due))
+  of_totals = combine(totals.map(reached => reached.due))
+  of_withdrawals = Decision.settled(if withdrawn.is_empty() { :nothing } else { :notify })
+  combine([of_findings, of_totals, of_withdrawals])
 }
 
 // Returns the same as `review`, except for what's due.
@@ -47,6 +98,90 @@ pub fn review_after_notifying(
   functions: [Name],
   in_force: Rulings,
 ) -> Review {
+  spec untold = review(market_tables, approved, proposed, functions, in_force)
+  spec as_told = review(market_tables, approved, notified, functions, in_force)
+
+  claim review(market_tables, approved, proposed, functions, in_force) returns _
+  claim review(market_tables, approved, notified, functions, in_force) returns _
+
+  // A notification alters no decision.
+  claim result.decision == untold.decision
+  claim result.findings.size == untold.findings.size
+    and every at, finding in untold.findings { differs_only_in_due(result.findings[at], finding) }
+  claim result.totals.size == untold.totals.size and every at, reached in untold.totals {
+    result.totals[at] == ReachedTotal { ..reached, due: result.totals[at].due }
+  }
+
+  claim every finding in result.findings {
+    has_right_due(finding, would_list(finding.impact, approved, notified, functions))
+  }
+
+  claim every reached in result.totals {
+    is_left(reached.due, reached.decision, every counted in market_tables {
+      every finding in untold.findings {
+        if counted.name == reached.table and counted.applies_to(finding.impact) {
+          would_list(finding.impact, approved, notified, functions)
+        }
+      }
+    })
+  }
+
+  claim every finding in result.findings {
+    finding.is_correction == any earlier in as_told.findings {
+      needs_correcting(earlier, proposed)
+        and earlier.impact.change.place == finding.impact.change.place
+    }
+  }
+
+  claim every change in result.withdrawn {
+    change.after == approved.value(change.place)
+      and any earlier in as_told.findings { is_corrected_by(change, earlier, proposed) }
+  }
+
+  claim every earlier in as_told.findings {
+    place = earlier.impact.change.place
+    if needs_correcting(earlier, proposed) and proposed.value(place) == approved.value(place) {
+      any change in result.withdrawn { is_corrected_by(change, earlier, proposed) }
+    }
+  }
+
+  claim adds_up(result.due, result.findings, result.totals, result.withdrawn)
+
+  // What follows from those.
+  claim lists_changes(result.findings, approved, proposed, functions) by {
+    prove identical(
+      result.findings.map(finding => finding.impact.change),
+      untold.findings.map(finding => finding.impact.change),
+    )
+  }
+
+  claim every finding in result.findings { finding.follows(market_tables, in_force) }
+  claim every finding in result.findings {
+    every outcome: Outcome {
+      if finding.decision.honors(outcome) { result.decision.honors(outcome) }
+    }
+  }
+
+  claim every finding in result.findings {
+    every outcome: Outcome {
+      if finding.decision.honors(outcome)
+          and not would_list(finding.impact, approved, notified, functions) {
+        result.due.honors(outcome)
+      }
+    }
+  }
+
+  claim every earlier in as_told.findings {
+    if needs_correcting(earlier, proposed) { result.due.honors(:notify) }
+  } by {
+    change_has_a_finding(
+      result.findings, approved, proposed, functions, earlier.impact.change.place,
+    )
+  }
+
+  claim if result.decision.asks_for(:seek_approval) { result.due.honors(:seek_approval) }
+  claim if result.decision.asks_for(:specialist) { result.due.honors(:specialist) }
+
   found = review(market_tables, approved, proposed, functions, in_force)
   told = Coverage(approved, notified, functions)
   to_correct =
@@ -54,20 +189,65 @@ pub fn review_after_notifying(
 
   corrected = Set.of(to_correct.map(change => change.place))
   findings = found.findings.map(finding => with_due(finding, told, corrected))
-
-  untold_tables = market_tables
-    .filter(counted => not told.covers_totals(counted, found.findings))
-    .map(counted => counted.name)
-  totals = found.totals.map(reached => ReachedTotal {
-    ..reached,
-    due: still_due(reached.decision, not untold_tables.has(reached.table)),
-  })
-
+  totals = totals_with_due(found, market_tables, told)
   withdrawn = to_correct.filter(change => change.after == approved.value(change.place))
-  due = combine(
-    findings.map(finding => finding.due)
-      + totals.map(reached => reached.due)
-      + withdrawn.map(_ => Decision.settled(:notify))
-  )
+  due = market_due(findings, totals, withdrawn)
   Review { decision: found.decision, due, findings, totals, withdrawn }
+}
+
+// What's due, for the claims.
+
+spec fn is_left(due: Decision, decided: Decision, is_covered: Bool) -> Bool {
+  match decided {
+    :settled(:document) | :settled(:notify) if is_covered => due == :settled(:nothing)
+    else => due == decided
+  }
+}
+
+spec fn has_right_due(finding: Finding, is_covered: Bool) -> Bool {
+  if not finding.is_correction { return is_left(finding.due, finding.decision, is_covered) }
+  match finding.decision {
+    :settled(:seek_approval) | :specialist(:seek_approval) => finding.due == finding.decision
+    :settled(_) => finding.due == :settled(:notify)
+    :specialist(_) => finding.due == :specialist(:notify)
+  }
+}
+
+spec fn differs_only_in_due(finding: Finding, other: Finding) -> Bool {
+  identical(finding, Finding { ..other, due: finding.due, is_correction: finding.is_correction })
+}
+
+spec fn needs_correcting(told: Finding, proposed: Design) -> Bool {
+  told.decision is not :settled(:document)
+    and proposed.value(told.impact.change.place) != told.impact.change.after
+}
+
+spec fn is_corrected_by(change: Change, told: Finding, proposed: Design) -> Bool {
+  needs_correcting(told, proposed)
+    and change.place == told.impact.change.place
+    and identical(change.before, told.impact.change.after)
+    and identical(change.after, proposed.value(change.place))
+}
+
+// Whether the market's due does all that's due of its changes, totals and withdrawals, and asks for
+// nothing else.
+spec fn adds_up(
+  due: Decision,
+  findings: [Finding],
+  totals: [ReachedTotal],
+  withdrawn: [Change],
+) -> Bool {
+  (if withdrawn.size > 0 { due.honors(:notify) }) and every outcome: Outcome {
+    (every finding in findings {
+      if finding.due.honors(outcome) { due.honors(outcome) }
+    })
+      and (every reached in totals {
+        if reached.due.honors(outcome) { due.honors(outcome) }
+      })
+      and if due.asks_for(outcome) {
+        (any finding in findings { finding.due.asks_for(outcome) })
+          or (any reached in totals { reached.due.asks_for(outcome) })
+          or (outcome == :notify and withdrawn.size > 0)
+      }
+  }
 }

@@ -150,11 +150,24 @@ fn Records.check_market(self, market: Market, path: Str, edit mistakes: Mistakes
   claim mistakes.is_empty() == ((old mistakes).is_empty() and @is_sound_market(market))
 
   @check_version(market.approved, path, edit mistakes)
+  @check_tables(market.tables, path, edit mistakes)
+  if market.notified is some(latest) {
+    @check_version(latest.from, "{path}.notified", edit mistakes)
+    @check_version(latest.version, "{path}.notified", edit mistakes)
+  }
+
+  @check_rulings(market, path, edit mistakes)
+}
+
+fn Records.check_tables(self, market_tables: [Table], path: Str, edit mistakes: Mistakes) {
+  claim mistakes.is_empty()
+    == ((old mistakes).is_empty()
+      and every at in 0..market_tables.size { @is_sound_table(market_tables, at) })
 
   var names = Set<Name>()
-  for index, each_table in market.tables {
+  for index, each_table in market_tables {
     invariant every name: Name {
-      names.has(name) == any at in 0..index { market.tables[at].name == name }
+      names.has(name) == any at in 0..index { market_tables[at].name == name }
     }
 
     table_path = "{path}.tables[{index}]"
@@ -164,16 +177,11 @@ fn Records.check_market(self, market: Market, path: Str, edit mistakes: Mistakes
 
     @check_rows(each_table.rows, table_path, edit mistakes)
   }
-
-  if market.notified is some(latest) {
-    @check_version(latest.from, "{path}.notified", edit mistakes)
-    @check_version(latest.version, "{path}.notified", edit mistakes)
-  }
-
-  @check_rulings(market, path, edit mistakes)
 }
 
 fn Records.check_version(self, version: Name, path: Str, edit mistakes: Mistakes) {
+  claim mistakes.is_empty() == ((old mistakes).is_empty() and @designs.has(version))
+
   if not @designs.has(version) { mistakes.add_unknown(path, "version", version) }
 }
 

@@ -3,9 +3,9 @@
 // The versions between the two play no part, which is why small steps can't avoid a filing.
 
 import ./decision { Decision, Outcome, combine }
-import ./design { Change, Design, Name, lists_each_change_once }
+import ./design { Change, Design, Name, Place, lists_each_change_once }
 import ./impact { Impact, is_exactly_traced, trace_changes }
-import ./rulings { Ruling, Rulings, decide, is_required }
+import ./rulings { Ruling, Rulings, decide, is_exact }
 import ./tables { Reason, Table, Total, calls_for, classify }
 
 // One changed attribute, and what it would require by itself.
@@ -37,22 +37,22 @@ pub data Review {
   withdrawn: List<Change> = [],  // from the value that the market was told, to the approved one
 }
 
-// Whether the decision does all that the tables and rulings call for, and asks for nothing else.
-spec fn Finding.follows(self, market_tables: [Table]) -> Bool {
-  every outcome: Outcome {
-    (if @requires(market_tables, outcome) { @decision.honors(outcome) })
-      and (if @decision.asks_for(outcome) { @requires(market_tables, outcome) })
-  }
-}
-
-pub spec fn Finding.requires(self, market_tables: [Table], outcome: Outcome) -> Bool {
-  is_required(outcome, calls_for(market_tables, @impact, outcome), @rulings)
+// Whether the finding has just the rulings that apply, and its decision does all that they and the
+// tables call for, and asks for nothing else.
+internal spec fn Finding.follows(self, market_tables: [Table], in_force: Rulings) -> Bool {
+  (every ruling: Ruling {
+    @rulings.has(ruling) == in_force.applies_to_change(ruling, @impact)
+  })
+    and every outcome: Outcome {
+      is_exact(@decision, outcome, calls_for(market_tables, @impact, outcome), @rulings)
+    }
 }
 
 fn judge(market_tables: [Table], take impact: Impact, in_force: Rulings) -> Finding {
   claim identical(result.impact, old impact)
-  claim result.follows(market_tables)
+  claim result.follows(market_tables, in_force)
   claim result.decision != :settled(:nothing)
+  claim result.due == result.decision and not result.is_correction
 
   reasons = classify(market_tables, impact)
   applied = in_force.on_change(impact)
@@ -60,28 +60,31 @@ fn judge(market_tables: [Table], take impact: Impact, in_force: Rulings) -> Find
   Finding { impact, reasons, rulings: applied, decision: decided, due: decided }
 }
 
-spec fn reaches_total(
-  counted: Table,
-  findings: [Finding],
-  in_force: Rulings,
-  outcome: Outcome,
-) -> Bool {
-  any total in counted.totals {
-    findings.count(finding => counted.applies_to(finding.impact)) >= total.at_least
-      and is_required(outcome, total.outcome == outcome, in_force.on_totals(counted, findings))
-  }
+pub spec fn reaches(total: Total, counted: Table, findings: [Finding]) -> Bool {
+  findings.count(finding => counted.applies_to(finding.impact)) >= total.at_least
+}
+
+// Whether this is a total of the table that the findings reach, decided as a finding is.
+spec fn ReachedTotal.follows(self, counted: Table, findings: [Finding], in_force: Rulings) -> Bool {
+  @table == counted.name
+    and counted.totals.has(@total)
+    and reaches(@total, counted, findings)
+    and (every ruling: Ruling {
+      @rulings.has(ruling) == in_force.applies_to_totals(ruling, counted, findings)
+    })
+    and every outcome: Outcome {
+      is_exact(@decision, outcome, @total.outcome == outcome, @rulings)
+    }
 }
 
 fn reached_totals(counted: Table, findings: [Finding], in_force: Rulings) -> List<ReachedTotal> {
-  claim every outcome: Outcome {
-    if reaches_total(counted, findings, in_force, outcome) {
-      result.any(reached => reached.decision.honors(outcome))
-    }
+  claim every reached in result {
+    reached.follows(counted, findings, in_force) and reached.due == reached.decision
   }
 
-  claim every outcome: Outcome {
-    if result.any(reached => reached.decision.asks_for(outcome)) {
-      reaches_total(counted, findings, in_force, outcome)
+  claim every total in counted.totals {
+    if reaches(total, counted, findings) {
+      any reached in result { reached.total == total }
     }
   }
 
@@ -100,15 +103,49 @@ fn reached_totals(counted: Table, findings: [Finding], in_force: Rulings) -> Lis
   })
 }
 
-// Whether the tables and rulings call for the outcome, for one of the changes or for their number.
-pub spec fn is_needed(
-  market_tables: [Table],
+// Whether each changed attribute has one finding, which is traced to its kinds and functions.
+pub spec fn lists_changes(
   findings: [Finding],
-  in_force: Rulings,
-  outcome: Outcome,
+  approved: Design,
+  proposed: Design,
+  functions: [Name],
 ) -> Bool {
-  (any finding in findings { finding.requires(market_tables, outcome) })
-    or any counted in market_tables { reaches_total(counted, findings, in_force, outcome) }
+  lists_each_change_once(findings.map(finding => finding.impact.change), approved, proposed)
+    and every finding in findings {
+      is_exactly_traced(finding.impact, approved, proposed, functions)
+    }
+}
+
+pub spec fn impacts_of(findings: [Finding]) -> [Impact] { findings.map(finding => finding.impact) }
+
+// Whether each change and each total that's reached is decided by the tables and rulings, and the
+// market's decision does all that they ask and nothing else.
+pub spec fn is_decided(found: Review, market_tables: [Table], in_force: Rulings) -> Bool {
+  (every finding in found.findings { finding.follows(market_tables, in_force) })
+    and (every reached in found.totals {
+      any counted in market_tables { reached.follows(counted, found.findings, in_force) }
+    })
+    and (every counted in market_tables {
+      every total in counted.totals {
+        if reaches(total, counted, found.findings) {
+          any reached in found.totals {
+            reached.total == total and reached.follows(counted, found.findings, in_force)
+          }
+        }
+      }
+    })
+    and every outcome: Outcome {
+      (every finding in found.findings {
+        if finding.decision.honors(outcome) { found.decision.honors(outcome) }
+      })
+        and (every reached in found.totals {
+          if reached.decision.honors(outcome) { found.decision.honors(outcome) }
+        })
+        and if found.decision.asks_for(outcome) {
+          (any finding in found.findings { finding.decision.asks_for(outcome) })
+            or any reached in found.totals { reached.decision.asks_for(outcome) }
+        }
+    }
 }
 
 pub fn review(
@@ -118,27 +155,18 @@ pub fn review(
   functions: [Name],
   in_force: Rulings = Rulings.empty(),
 ) -> Review {
-  claim lists_each_change_once(
-    result.findings.map(finding => finding.impact.change),
-    approved,
-    proposed,
-  )
+  claim lists_changes(result.findings, approved, proposed, functions)
+  claim trace_changes(approved, proposed, functions) returns _
+    and identical(impacts_of(result.findings), trace_changes(approved, proposed, functions))
+  claim is_decided(result, market_tables, in_force)
+
+  // With no notification, every decision is due.
+  claim result.due == result.decision and result.withdrawn.is_empty()
   claim every finding in result.findings {
-    is_exactly_traced(finding.impact, approved, proposed, functions)
+    finding.due == finding.decision and not finding.is_correction
   }
 
-  claim every finding in result.findings { finding.follows(market_tables) }
-  claim every outcome: Outcome {
-    if is_needed(market_tables, result.findings, in_force, outcome) {
-      result.decision.honors(outcome)
-    }
-  }
-
-  claim every outcome: Outcome {
-    if result.decision.asks_for(outcome) {
-      is_needed(market_tables, result.findings, in_force, outcome)
-    }
-  }
+  claim every reached in result.totals { reached.due == reached.decision }
 
   // Whatever the tables hold, a changed design is never passed with nothing to do.
   claim (result.decision == :settled(:nothing)) == result.findings.is_empty()
@@ -149,4 +177,80 @@ pub fn review(
   decided =
     combine(findings.map(finding => finding.decision) + totals.map(reached => reached.decision))
   Review { decision: decided, due: decided, findings, totals }
+}
+
+// Rulings never take away a filing that the tables require. Where there are none, nor a referral.
+pub proof fn rulings_only_add(
+  market_tables: [Table],
+  plain: Review,
+  unruled: Rulings,
+  found: Review,
+  ruled: Rulings,
+  outcome: Outcome,
+) {
+  require is_decided(plain, market_tables, unruled), is_decided(found, market_tables, ruled)
+  require identical(impacts_of(plain.findings), impacts_of(found.findings))
+  require unruled.is_empty(), outcome != :specialist or ruled.is_empty()
+  require plain.decision.asks_for(outcome)
+  claim found.decision.honors(outcome)
+
+  nothing_is_ruled(plain, market_tables, unruled)
+  if ruled.is_empty() { nothing_is_ruled(found, market_tables, ruled) }
+  prove plain.findings.size == found.findings.size
+  prove every at, finding in plain.findings {
+    identical(finding.impact, found.findings[at].impact)
+  } by {
+    prove identical(impacts_of(plain.findings)[at], finding.impact)
+    prove identical(impacts_of(found.findings)[at], found.findings[at].impact)
+  }
+
+  prove every at, finding in plain.findings {
+    if finding.decision.asks_for(outcome) { found.findings[at].decision.honors(outcome) }
+  }
+
+  prove every counted in market_tables {
+    plain.findings.count(finding => counted.applies_to(finding.impact))
+      == found.findings.count(finding => counted.applies_to(finding.impact))
+  }
+
+  prove every reached in plain.totals {
+    if reached.decision.asks_for(outcome) { found.decision.honors(outcome) }
+  } by {
+    if reached.decision.asks_for(outcome) {
+      prove reached.total.outcome == outcome
+      prove any counted in market_tables {
+        counted.totals.has(reached.total) and reaches(reached.total, counted, found.findings)
+      }
+
+      prove any other in found.totals {
+        other.total == reached.total and other.decision.honors(outcome)
+      }
+    }
+  }
+}
+
+proof fn nothing_is_ruled(found: Review, market_tables: [Table], in_force: Rulings) {
+  require is_decided(found, market_tables, in_force), in_force.is_empty()
+  claim every finding in found.findings { finding.rulings.size == 0 } by {
+    prove if finding.rulings.size > 0 { finding.rulings.has(finding.rulings[0]) }
+  }
+
+  claim every reached in found.totals { reached.rulings.size == 0 } by {
+    prove if reached.rulings.size > 0 { reached.rulings.has(reached.rulings[0]) }
+  }
+}
+
+pub proof fn change_has_a_finding(
+  findings: [Finding],
+  approved: Design,
+  proposed: Design,
+  functions: [Name],
+  place: Place,
+) {
+  require lists_changes(findings, approved, proposed, functions)
+  claim (any finding in findings { finding.impact.change.place == place })
+    == (approved.value(place) != proposed.value(place))
+  claim every finding in findings {
+    if finding.impact.change.place == place { finding.impact.change.after == proposed.value(place) }
+  }
 }
