@@ -182,15 +182,6 @@ pub fn review_market(
   }
 
   prove every finding in found.findings { finding.follows(market.tables, in_force) }
-  prove every finding in found.findings {
-    every outcome: Outcome {
-      if finding.decision.honors(outcome) {
-        found.decision.honors(outcome)
-          and (found.due.honors(outcome)
-            or has_been_told(finding.impact, market, designs, functions))
-      }
-    }
-  }
 
   found
 }

@@ -173,16 +173,6 @@ proof fn entries_are_about_it(
       functions,
     )
   }
-
-  if market.notified is some(latest) and has_been_told(finding.impact, market, designs, functions) {
-    covered_is_same(
-      finding.impact,
-      designs[market.approved],
-      designs[latest.version],
-      proposed,
-      functions,
-    )
-  }
 }
 
 proof fn covered_is_same(

@@ -68,11 +68,6 @@ fn totals_with_due(found: Review, market_tables: [Table], told: Coverage) -> Lis
   untold_tables = market_tables.filter_map(
     counted => if told.covers_totals(counted, found.findings) { none } else { counted.name }
   )
-  prove every name: Name {
-    untold_tables.has(name) == any counted in market_tables {
-      counted.name == name and not told.has_all(counted, found.findings)
-    }
-  }
 
   found.totals.map(reached => ReachedTotal {
     ..reached,

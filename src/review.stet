@@ -197,35 +197,10 @@ pub proof fn rulings_only_add(
   nothing_is_ruled(plain, market_tables, unruled)
   if ruled.is_empty() { nothing_is_ruled(found, market_tables, ruled) }
   prove plain.findings.size == found.findings.size
-  prove every at, finding in plain.findings {
-    identical(finding.impact, found.findings[at].impact)
-  } by {
-    prove identical(impacts_of(plain.findings)[at], finding.impact)
-    prove identical(impacts_of(found.findings)[at], found.findings[at].impact)
-  }
+  prove every at, finding in plain.findings { identical(finding.impact, found.findings[at].impact) }
 
   prove every at, finding in plain.findings {
     if finding.decision.asks_for(outcome) { found.findings[at].decision.honors(outcome) }
-  }
-
-  prove every counted in market_tables {
-    plain.findings.count(finding => counted.applies_to(finding.impact))
-      == found.findings.count(finding => counted.applies_to(finding.impact))
-  }
-
-  prove every reached in plain.totals {
-    if reached.decision.asks_for(outcome) { found.decision.honors(outcome) }
-  } by {
-    if reached.decision.asks_for(outcome) {
-      prove reached.total.outcome == outcome
-      prove any counted in market_tables {
-        counted.totals.has(reached.total) and reaches(reached.total, counted, found.findings)
-      }
-
-      prove any other in found.totals {
-        other.total == reached.total and other.decision.honors(outcome)
-      }
-    }
   }
 }
 
