@@ -72,6 +72,8 @@ None.
   proposed design has another value there, at least "notify" is due. If that's the approved value,
   the attribute is listed as withdrawn. Only the change's own decision counts, and not a total's.
 - A market may be notified of its approved version, which records that everything was withdrawn.
+- A ruling also settles a change whose size couldn't be measured. That row's outcome isn't a filing
+  that the change already required, so only the ruling and the other rows count.
 - Rulings may share a reference, and each is listed by itself.
 - These are mistakes: an unknown version or table, a blank reference, a ruling's outcome other than
   `document`, `notify` or `seek_approval`, a ruling that doesn't name exactly one change or table, and

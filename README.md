@@ -4,7 +4,8 @@ Decides which markets must approve or be told about a change to a medical device
 proposed design with the one that each market last approved, so small changes add up. For each market
 it answers **document internally**, **notify** or **seek approval**, or sends the change to a
 **specialist**. It lists each changed attribute, the functions that it affects and the rows that
-decided it, and the completed tests that no longer apply.
+decided it, and the completed tests that no longer apply. Staff can record their notifications and
+specialists' rulings, and it then says what's still due.
 
 It has no regulations of its own, and the tables in examples/ are made up.
 
@@ -27,7 +28,8 @@ but the US last approved A, so it sees 8%. The [whole report](examples/meter-C.t
         Accuracy study, run on A (changed since: strip port)
 
 In JSON, `decision` is `nothing`, `document`, `notify`, `seek_approval` or `specialist`, and
-`at_least` is the filing that's due whatever a specialist finds.
+`at_least` is the filing that's required whatever a specialist finds. `due` and `due_at_least` say the
+same of what's left to do after the market's notification.
 
 Give `-` as the file to read standard input. The exit code is 0 for a report, whatever it decides, 1
 for a mistake in the records or an unknown version, 2 for bad arguments or a file that can't be read,
@@ -42,7 +44,7 @@ They're one JSON file, like [examples/meter.json](examples/meter.json).
 | `kinds`, `attributes`, `functions` | The names that designs, tests and rows may use. Any other is refused as a misspelling. |
 | `designs` | Each version's `parts`. A part has a `kind`, the parts and functions that it directly `affects`, and optionally `attributes`, which are numbers or texts. |
 | `tests` | Optional. Each has a `name`, the `version` that it ran on, the functions or parts that it `covers`, and the `markets` that rely on it, if not all do. |
-| `markets` | Each market's `approved` version and its `tables`. A table has a `name`, `rows`, and optionally `totals`. |
+| `markets` | Each market's `approved` version and its `tables`, and optionally `notified` and `rulings`. A table has a `name`, `rows`, and optionally `totals`. |
 
 A row has an `outcome`, which is `document`, `notify`, `seek_approval` or `specialist`, and any of
 these conditions.
@@ -60,6 +62,41 @@ each function that it affects has such a row. A row that names no function does 
 
 A total, such as `{"at_least": 2, "outcome": "notify"}`, applies once that many changed attributes
 fall under the table's rows. NOTES.md has the finer rules.
+
+## Notifications and rulings
+
+This market was last told of C while B was approved, and a specialist has ruled on one of C's changes.
+
+    "Japan": {"approved": "B", "tables": [...],
+      "notified": {"from": "B", "version": "C"},
+      "rulings": [{"from": "B", "version": "C", "reference": "SR-1", "outcome": "document",
+        "part": "carton", "attribute": "font"}]}
+
+A ruling's `outcome` is `document`, `notify` or `seek_approval`. To rule on a table's totals, give
+`table` in place of `part` and `attribute`.
+
+An entry counts while its `from` is the approved version, and only for the changes that it *covers*:
+those that its own version has too, with the same new value, kinds and affected functions. It covers a
+total if it covers every change that the total counts.
+
+- A ruling takes the place of "ask a specialist". It can raise the filing, and never lowers it.
+- A notification alters no decision. But what it covers is no longer due, if the decision on that is
+  to document or notify.
+- If the market was told of a change that needed more than documenting, and the value is now another,
+  at least "notify" is due. If it's back at the approved value, it's listed as withdrawn.
+
+With those entries, the sample's report on C says:
+
+    Japan (B -> C): notify
+      Due now, after notifying C: nothing to file
+      carton, font: "serif" -> "sans"
+        no row fits this change to a label part: ask a specialist
+        ruling SR-1: document internally
+        already notified
+
+In JSON, each change and total has its own `decision`, `due` and `rulings`, which are the references
+that apply. A market's `withdrawn` gives each `part`, `attribute` and the value `told`, which is left
+out if the market was told that the attribute was removed.
 
 ## The library
 
@@ -86,20 +123,31 @@ These are proved of the library, for all records.
 
 - Records are refused exactly when they have a mistake, in any design, test or market. A mistake is an
   undeclared kind, attribute or function, a version, part or market that doesn't exist, a list as an
-  attribute's value, a part with a function's name, or a market's two tables with one name.
-- Each market gets one assessment, made from its own tables and its own approved version.
-- Given those, the proposed design and the declared functions, the decision is the same whatever
-  versions lie between. So the last of several steps is asked for the same filing as the combined
-  change, unless the market has approved one of the steps.
+  attribute's value, a part with a function's name, or a market's two tables with one name. So is a
+  ruling that doesn't name exactly one of the market's tables, or one attribute that differs between
+  its versions.
+- Each market gets one assessment, made from its own tables, approved version, notification and
+  rulings.
+- Unless the market has approved one of the steps, the decision on the last of several steps asks for
+  at least the filing that the tables require of the combined change, whatever has been notified or
+  ruled. If that's an approval, it stays due. With no rulings, the two decisions are the same.
 - Each changed attribute is listed exactly once per market, with its two values, and no other is. A
   part that differs in any way is listed, and never gets "nothing to file". That a value is looked up
   under its right name is only tested.
 - A change is followed to every function that it affects, and to no other. It's judged as its part's
   kind in each design, and as no other.
-- A change that no row classifies goes to a specialist. So does one where, for one of the part's kinds,
-  no row fits a design that has it as that kind, going by that design's own links.
-- A decision is at least as strict as every row and total that applies, and asks for nothing that
-  the tables or their gaps don't call for. Sizes are compared exactly.
+- A ruling applies to a change or total exactly when it's in force, names it and covers it.
+- Unless a ruling applies to it, a change that no row classifies goes to a specialist. So does one
+  where, for one of the part's kinds, no row fits a design that has it as that kind, going by that
+  design's own links.
+- A decision is at least as strict as every row, total and ruling that applies, except that what has a
+  ruling isn't referred. It asks for nothing that the tables, their gaps or the rulings don't call
+  for. Sizes are compared exactly.
+- A notification alters no decision. A change or total has nothing due only if the market's
+  notification is in force and covers it, and its decision is to document or notify. For any other,
+  at least its decision is due.
+- A change is a correction, or an attribute is withdrawn, exactly when the rule above says so, and at
+  least "notify" is then due. The market's due is the strictest of all these, and no more.
 - A test is listed in a market exactly when the market relies on it and something that it depends on
   has changed. It's blamed on just the changed parts that lead to what it covers.
 
@@ -118,13 +166,14 @@ designs.
   Any character of a text can be read back from either.
 - Reading the JSON, including that a misspelled or repeated field is refused.
 - The rows and gaps that are cited for a change, the tables and counts that are given for totals, the
-  order of the changes and tests, and that no function, kind or test is listed twice. These are
-  compared with a slow model on random devices, as are the decisions.
+  order of the changes, rulings, withdrawals and tests, and that no function, kind, total, ruling,
+  withdrawal or test is listed twice. These are compared with a slow model on random devices, as are
+  the decisions and what's due.
 - The wording and paths of mistakes, that all are reported at once, and the other exit codes.
 
-**Checked at run time,** as records are read or built: that no name is blank, that there's a market,
-that a test's lists aren't empty, that no attribute is named `kind` or `affects`, and that sizes and
-totals are in range.
+**Checked at run time,** as records are read or built: that no name or reference is blank, that there's
+a market, that a test's lists aren't empty, that no attribute is named `kind` or `affects`, and that
+sizes and totals are in range.
 
 Scripts run the built command with its output lost in several ways, and on 5,000 parts in 5 versions
-and 20 markets, where a report takes under two seconds.
+and 20 markets, where a report takes under two seconds, or about two with 40,000 rulings.

@@ -120,6 +120,15 @@ test "case 2: undoing a change that had to be notified is a withdrawal" with sce
   })
 }
 
+test "a removal that's withdrawn has no told value" with scenarios {
+  input = device([meter().replace(`"supplier": "S1", `, "")], [market([notified("B")])])
+  with_tool(() => {
+    expect withdrawn(input, "A") == `[{"part":"battery","attribute":"supplier"}]`
+    expect run_command("- A", input: input).stdout
+      .ends_with("  Withdrawn, so notify:\n    battery, supplier: (none) -> \"S1\"\n")
+  })
+}
+
 test "a market can be told that it's back at its approved version" with scenarios {
   input = device([meter(supplier: "S2")], [market([notified("A")])])
   with_tool(() => {

@@ -1,8 +1,9 @@
 // The library as another project sees it, starting with the example from README.md.
 
-import filing_check { Design, Dossier, Market, Part, Records, Row, Table }
+import filing_check { Design, Dossier, Market, Notification, Part, Records, Row, Ruling, Table }
 import json
 import ./helpers { sample }
+import ./report
 
 fn markets_to_hold(records_json: Str, version: Str) -> List<Text> {
   dossier = Dossier(json.decode_strict<Records>(records_json))
@@ -31,4 +32,31 @@ test "a caller can build records in code, and name the failures" {
   expect Dossier(supplied).assess("B")[0].review.decision == :settled(:notify)
   expect Dossier(supplied).assess("Z") fails filing_check.UnknownVersion { version: "Z" }
   expect Dossier(Records { ..supplied, kinds: Set() }) fails filing_check.BadRecords { .. }
+}
+
+const japan_report = `
+  Japan (B -> C): notify
+    Due now, after notifying C: nothing to file
+    carton, font: "serif" -> "sans"
+      no row fits this change to a label part: ask a specialist
+      ruling SR-1: document internally
+      already notified
+  `
+
+test "a caller can record a notification and a ruling" {
+  var supplied = json.decode_strict<Records>(sample)
+  edit japan = supplied.markets["Japan"]
+  japan.notified = Notification { from: "B", version: "C" }
+  japan.rulings.push(Ruling {
+    from: "B",
+    version: "C",
+    reference: "SR-1",
+    outcome: :document,
+    part: "carton",
+    attribute: "font",
+  })
+
+  assessments = Dossier(supplied).assess("C")
+  expect assessments[2].review.due == :settled(:nothing)
+  expect report.text(assessments, "C").contains(japan_report)
 }
