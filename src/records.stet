@@ -19,6 +19,10 @@ pub data Market {
 
 // Returns the version that the market was last told of, unless it has approved another since.
 pub fn Market.notified_version(self) -> Name? {
+  claim every version: Name {
+    (result == version) == (@notified == Notification { from: @approved, version })
+  }
+
   latest = try @notified
   if latest.from == @approved { latest.version } else { none }
 }
