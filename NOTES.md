@@ -2,7 +2,11 @@
 
 ## Open questions about the spec
 
-None.
+- **Does a later test with the same name replace a run that it only partly repeats?** The ticket on
+  reruns doesn't mention `markets` or `covers`. Going by the name alone, a rerun for the EU would hide
+  the US's outdated run, and a rerun of half a study would hide that the other half is outdated. That
+  breaks rule 7, so such a run stays listed, as "Reruns" below says. If a study may be narrowed for
+  good, the records need a way to say so.
 
 ## Rules that must always hold
 
@@ -14,8 +18,8 @@ None.
 5. A decision never asks for less of a filing than a row of the market's tables requires.
 6. A change is followed to every function that it affects, however many parts lie between, and to no
    other. It's judged as no kind but its part's own.
-7. A test is never left standing after something that it depends on has changed, and no other test
-   is listed.
+7. A test that a market relies on is never left standing after something that it depends on has
+   changed, and no other test is listed. A market relies on a run until reruns have taken its place.
 8. Records with a mistake get no decision, wherever the mistake is.
 9. Both reports show every decision, change, function, row, total, ruling, withdrawal and test in the
    library's answer, and what's due. The command never exits with 0 if its report was lost.
@@ -24,6 +28,8 @@ None.
     change.
 12. A notification that's required stays due until the market's latest one covers it.
 13. A notification never alters a decision.
+14. A rerun never alters a decision, or what's due.
+15. Where no two tests share a name, none is replaced.
 
 ## Other rules
 
@@ -50,13 +56,24 @@ None.
 - The text report writes control characters and direction marks as JSON's escapes, such as `\u200f`.
   It doesn't quote names, so where a name has a comma, only the JSON report shows where it ends.
 - A row's condition that's `null` is the same as one that's left out, so it always holds.
-- Tests may share a name, and each is listed by itself.
 - Versions have no order. Proposing one that's older than a market's approved version is a change.
-- A test that no longer applies is listed even if a later test replaces it, or the market has nothing
-  to file. It doesn't alter the decision.
+- A test that no longer applies is listed even if the market has nothing to file. It doesn't alter
+  the decision.
 - A mistake anywhere in the records stops the whole check, even if it's in a version that isn't used.
   Records need at least one market, a market's tables need different names, and a part can't share a
   function's name.
+
+### Reruns
+
+- A run's reruns are the tests that come later in `tests` and have exactly its name, whichever versions
+  they ran on. In each market, only those that the market relies on count.
+- A run is replaced once its reruns, between them, cover every function and part that it covers, by
+  name. Until then it's judged and listed whole, as if it had no rerun.
+- They needn't cover a part that's in neither a rerun's version nor the proposed one. Otherwise a run
+  that covers a removed or renamed part could never be replaced.
+- A replaced run stays out even if it still applies and its rerun doesn't. It's still checked for
+  mistakes.
+- Tests are listed in the order of their versions in `designs`, and then in their order in `tests`.
 
 ### Notifications and rulings
 
