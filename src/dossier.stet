@@ -7,6 +7,7 @@ import ./evidence { StaleTest, is_outdated, stale_tests }
 import ./impact { Impact }
 import ./notification { review_after_notifying }
 import ./records { Market, Mistake, Records }
+import ./reruns { is_relied_on, relied_on }
 import ./review { Review, lists_changes, review, rulings_only_add }
 import ./rulings { Ruling, Rulings }
 import ./tables { calls_for }
@@ -63,14 +64,14 @@ pub fn Dossier.assess(self, version: Str) -> List<Assessment> fails UnknownVersi
 
   claim if succeeds {
     every assessment in result {
-      every completed in @records.tests {
-        if completed.is_used_in(assessment.market)
+      every position, completed in @records.tests {
+        if is_relied_on(position, assessment.market, @records, @records.designs[version])
             and is_outdated(
               completed,
               @records.designs[completed.version],
               @records.designs[version],
             ) {
-          assessment.stale_tests.any(stale => stale.completed == completed)
+          assessment.stale_tests.any(stale => stale.position == position)
         }
       }
     }
@@ -79,8 +80,8 @@ pub fn Dossier.assess(self, version: Str) -> List<Assessment> fails UnknownVersi
   claim if succeeds {
     every assessment in result {
       every stale in assessment.stale_tests {
-        @records.tests.has(stale.completed)
-          and stale.completed.is_used_in(assessment.market)
+        stale.is_from(@records.tests)
+          and is_relied_on(stale.position, assessment.market, @records, @records.designs[version])
           and stale.is_justified(
             @records.designs[stale.completed.version],
             @records.designs[version],
@@ -98,18 +99,21 @@ fn Dossier.assess_market(self, name: Name, proposed: Design, stale: [StaleTest])
   require @records.markets.has(name)
   claim result.is_for(name, @records, proposed)
   claim every found in stale {
-    if found.completed.is_used_in(name) { result.stale_tests.has(found) }
+    if is_relied_on(found.position, name, @records, proposed) { result.stale_tests.has(found) }
   }
 
-  claim every found in result.stale_tests { stale.has(found) and found.completed.is_used_in(name) }
+  claim every found in result.stale_tests {
+    stale.has(found) and is_relied_on(found.position, name, @records, proposed)
+  }
 
   market = @records.markets[name]
+  relied = relied_on(@records, name, proposed)
   Assessment {
     market: name,
     approved: market.approved,
     notified: market.notified_version(),
     review: review_market(market, @records.designs, @records.functions.keys(), proposed),
-    stale_tests: stale.filter(found => found.completed.is_used_in(name)),
+    stale_tests: stale.filter(found => relied.has(found.position)),
   }
 }
 

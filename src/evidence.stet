@@ -24,8 +24,15 @@ pub fn CompletedTest.is_used_in(self, market: Name) -> Bool {
   if @markets is some(markets) { markets.has(market) } else { true }
 }
 
-// `changed_parts` are those that lead to what the test covers.
-pub data StaleTest { completed: CompletedTest, changed_parts: List<Name> }
+pub data StaleTest {
+  position: Int,  // in the records' `tests`, since two runs can be just alike
+  completed: CompletedTest,
+  changed_parts: List<Name>,  // those that lead to what the test covers
+}
+
+pub spec fn StaleTest.is_from(self, tests: [CompletedTest]) -> Bool {
+  0 <= @position < tests.size and tests[@position] == @completed
+}
 
 spec fn has_changed(part: Name, tested: Design, proposed: Design) -> Bool {
   any place: Place {
@@ -72,22 +79,32 @@ fn spoilers(completed: CompletedTest, changed: Set<Name>, both: Links) -> List<N
   changed.intersection(both.upstream(completed.covers)).keys()
 }
 
-// Returns the tests that no longer apply, among some that all ran on the `tested` design.
-fn stale_among(tests: [CompletedTest], tested: Design, proposed: Design) -> List<StaleTest> {
-  claim every completed in tests {
-    if is_outdated(completed, tested, proposed) {
-      result.any(stale => stale.completed == completed)
+// Returns the tests that no longer apply, among those at some positions that all ran on the
+// `tested` design.
+fn stale_among(
+  tests: [CompletedTest],
+  positions: [Int],
+  tested: Design,
+  proposed: Design,
+) -> List<StaleTest> {
+  claim every position in positions {
+    if is_outdated(tests[position], tested, proposed) {
+      result.any(stale => stale.position == position)
     }
   }
 
   claim every stale in result {
-    tests.has(stale.completed) and stale.is_justified(tested, proposed)
+    positions.has(stale.position) and stale.is_from(tests) and stale.is_justified(tested, proposed)
   }
 
   both = Links(tested, proposed)
   changed = changed_parts(tested, proposed)
-  tests
-    .map(completed => StaleTest { completed, changed_parts: spoilers(completed, changed, both) })
+  positions
+    .map(position => StaleTest {
+      position,
+      completed: tests[position],
+      changed_parts: spoilers(tests[position], changed, both),
+    })
     .filter(stale => not stale.changed_parts.is_empty())
 }
 
@@ -98,27 +115,28 @@ pub fn stale_tests(
   proposed: Design,
 ) -> List<StaleTest> {
   require tests.all(completed => designs.has(completed.version))
-  claim every completed in tests {
+  claim every position, completed in tests {
     if is_outdated(completed, designs[completed.version], proposed) {
-      result.any(stale => stale.completed == completed)
+      result.any(stale => stale.position == position)
     }
   }
 
   claim every stale in result {
-    tests.has(stale.completed) and stale.is_justified(designs[stale.completed.version], proposed)
+    stale.is_from(tests) and stale.is_justified(designs[stale.completed.version], proposed)
   }
 
+  positions = List.filled_by(tests.size, position => position)
   var found = List<StaleTest>()
   for version, tested in designs {
-    invariant every completed in tests {
+    invariant every position, completed in tests {
       if not _rest.has(completed.version)
           and is_outdated(completed, designs[completed.version], proposed) {
-        found.any(stale => stale.completed == completed)
+        found.any(stale => stale.position == position)
       }
     }
 
-    ran_on_it = tests.filter(completed => completed.version == version)
-    if not ran_on_it.is_empty() { found += stale_among(ran_on_it, tested, proposed) }
+    ran_on_it = positions.filter(position => tests[position].version == version)
+    if not ran_on_it.is_empty() { found += stale_among(tests, ran_on_it, tested, proposed) }
   }
 
   found
