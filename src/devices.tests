@@ -99,15 +99,33 @@ fn random_ruling(edit rng: Rng, market: Market, designs: Map<Name, Design>) -> R
   Ruling { ..ruling, part: place.part, attribute: place.attribute }
 }
 
+fn random_test(edit rng: Rng, name: Name, version: Name, tested: Design) -> CompletedTest {
+  CompletedTest {
+    name,
+    version,
+    covers: List.filled_by(2, _ => pick(edit rng, tested.parts.keys() + functions)),
+    markets: maybe(edit rng, markets).map(market => [market]),
+  }
+}
+
+// Most reruns cover all of the earlier run that their own version has.
+fn random_rerun(
+  edit rng: Rng,
+  earlier: CompletedTest,
+  designs: Map<Name, Design>,
+) -> CompletedTest {
+  version = pick(edit rng, versions)
+  rerun = random_test(edit rng, earlier.name, version, designs[version])
+  same =
+    earlier.covers.filter(target => functions.has(target) or designs[version].parts.has(target))
+  if same.is_empty() or rng.below(3) == 0 { rerun } else { CompletedTest { ..rerun, covers: same } }
+}
+
 pub fn random_records(seed: u32) -> Records {
   var rng = random.new(seed)
   designs = random_designs(edit rng)
-  tests = versions.map(version => CompletedTest {
-    name: "test of {version}",
-    version,
-    covers: List.filled_by(2, _ => pick(edit rng, designs[version].parts.keys() + functions)),
-    markets: maybe(edit rng, markets).map(market => [market]),
-  })
+  var tests =
+    versions.map(version => random_test(edit rng, "test of {version}", version, designs[version]))
 
   var by_market = Map.of(
     markets,
@@ -126,6 +144,11 @@ pub fn random_records(seed: u32) -> Records {
       from = random_from(edit rng, market.approved)
       market.notified = Notification { from, version: pick(edit rng, versions) }
     }
+  }
+
+  for _ in 0..pick(edit rng, [0, 2, 5]) {
+    earlier = pick(edit rng, tests)
+    tests.push(random_rerun(edit rng, earlier, designs))
   }
 
   Records {

@@ -5,6 +5,7 @@ import ./decision { Decision, Filing, Outcome }
 import ./design { Change, Design, Name, Place, Value }
 import ./devices { attributes, functions, kinds, markets, parts, random_records }
 import ./dossier { Assessment, Dossier }
+import ./evidence { CompletedTest, StaleTest }
 import ./records { Market, Records }
 import ./review { ReachedTotal }
 import ./rulings { Ruling }
@@ -250,21 +251,47 @@ fn model_totals(supplied: Records, market: Market, found: [Difference]) -> List<
   reached
 }
 
-fn model_stale_tests(
-  supplied: Records,
-  market: Name,
-  proposed: Design,
-) -> List<(Name, List<Name>)> {
-  supplied.tests.filter_map(completed => {
-    if completed.markets is some(named) and not named.has(market) { return none }
+fn is_for(completed: CompletedTest, market: Name) -> Bool {
+  (completed.markets else [market]).has(market)
+}
+
+// Crosses off what each rerun covers, and the parts that are gone, and sees if anything is left.
+fn is_replaced(supplied: Records, position: Int, market: Name, proposed: Design) -> Bool {
+  run = supplied.tests[position]
+  var left: List<Name> = run.covers
+  for rerun in supplied.tests[position + 1..] {
+    if rerun.name != run.name or not is_for(rerun, market) { continue }
+    gone = parts.filter(
+      part => [supplied.designs[rerun.version], proposed].all(
+        version => not version.parts.has(part)
+      )
+    )
+    left.retain(target => not rerun.covers.has(target) and not gone.has(target))
+  }
+
+  left.is_empty()
+}
+
+fn model_stale_tests(supplied: Records, market: Name, proposed: Design) -> List<StaleTest> {
+  var listed = List<StaleTest>()
+  for position, completed in supplied.tests {
+    if not is_for(completed, market) or is_replaced(supplied, position, market, proposed) {
+      continue
+    }
+
     tested = supplied.designs[completed.version]
     spoilers = parts.filter(part => {
       tested.parts.get(part) != proposed.parts.get(part)
         and completed.covers.any(target => downstream(part, [tested, proposed]).has(target))
     })
 
-    if spoilers.is_empty() { none } else { (completed.name, spoilers) }
-  })
+    if spoilers.size > 0 {
+      listed.push(StaleTest { position, completed, changed_parts: spoilers })
+    }
+  }
+
+  // A random device's versions are in alphabetical order.
+  listed.sorted_by(stale => stale.completed.version[..])
 }
 
 fn expect_as_in_model(supplied: Records, assessment: Assessment, proposed: Design) {
@@ -294,8 +321,7 @@ fn expect_as_in_model(supplied: Records, assessment: Assessment, proposed: Desig
     expect finding.reasons.size == reasons.size and Set.of(finding.reasons) == Set.of(reasons)
   }
 
-  expect assessment.stale_tests.map(stale => (stale.completed.name, stale.changed_parts))
-    == model_stale_tests(supplied, assessment.market, proposed)
+  expect assessment.stale_tests == model_stale_tests(supplied, assessment.market, proposed)
 }
 
 fn expect_due_as_in_model(supplied: Records, assessment: Assessment, proposed: Design) {
@@ -360,4 +386,14 @@ test "a maker who goes step by step files at least as much as one who goes at on
   }
 
   expect filed.has(combined) or filed.has(:seek_approval)
+}
+
+test "the tests alter no decision, and nothing that's due" (seed: u32) {
+  supplied = random_records(seed)
+  for version, _ in supplied.designs {
+    expect Dossier(supplied).assess(version).map(assessment => assessment.review)
+      == Dossier(Records { ..supplied, tests: [] })
+        .assess(version)
+        .map(assessment => assessment.review)
+  }
 }
