@@ -107,7 +107,8 @@ fn Dossier.assess_market(self, name: Name, proposed: Design, stale: [StaleTest])
   }
 
   market = @records.markets[name]
-  relied = relied_on(@records, name, proposed)
+  stale_studies = Set.of(stale.map(found => found.completed.name))
+  relied = relied_on(stale_studies, name, @records, proposed)
   Assessment {
     market: name,
     approved: market.approved,

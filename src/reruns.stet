@@ -50,11 +50,16 @@ fn Runs.take_over(self, target: Name, supplied: Records, proposed: Design) -> Bo
       and @versions.any(version => not supplied.designs[version].parts.has(target)))
 }
 
-// Returns the positions in `supplied.tests` of the runs that the market relies on.
-pub fn relied_on(supplied: Records, market: Name, proposed: Design) -> Set<Int> {
+// Returns the positions in `supplied.tests` of those runs of the studies that the market relies on.
+pub fn relied_on(
+  studies: Set<Name>,
+  market: Name,
+  supplied: Records,
+  proposed: Design,
+) -> Set<Int> {
   var positions = Set<Int>(), later_by_name = Map<Name, Runs>()
   for position, run in reverse supplied.tests {
-    if not run.is_used_in(market) { continue }
+    if not studies.has(run.name) or not run.is_used_in(market) { continue }
 
     edit reruns = later_by_name.get_or_insert(run.name, Runs {})
     if not run.covers.all(target => reruns.take_over(target, supplied, proposed)) {
