@@ -82,3 +82,26 @@ expect_lines 20000 '^    corrects the notification$'
 "$PROGRAM" recorded.json v2 --json > report
 
 expect_lines 20000 '"told": '
+
+# Each of the 500 studies gets 100 reruns. The last is on v4, except that t0's is on v3, and t1's is
+# for m0 alone. Then 5,000 runs share a name, and each covers a part of its own, so none is replaced.
+awk '/^\], "markets"/ {
+  for (run = 1; run <= 100; run++) {
+    for (t = 0; t < 500; t++) {
+      version = run < 100 ? run % 4 : t == 0 ? 3 : 4
+      markets = run == 100 && t == 1 ? ", \"markets\": [\"m0\"]" : ""
+      printf ",{\"name\": \"t%d\", \"version\": \"v%d\", \"covers\": [\"p%d\"]%s}\n", t, version, t, markets
+    }
+  }
+  for (p = 0; p < 5000; p++) {
+    printf ",{\"name\": \"each\", \"version\": \"v%d\", \"covers\": [\"p%d\"]}\n", p == 7 ? 0 : 4, p
+  }
+}
+{ print }' large.json > rerun.json
+
+"$PROGRAM" rerun.json v4 > report
+
+expect_lines 59 ', run on '
+expect_lines 20 '^    t0, run on v3 (changed since: p0)$'
+expect_lines 19 '^    t1, run on v3 (changed since: p0, p1)$'
+expect_lines 20 '^    each, run on v0 '
