@@ -97,6 +97,7 @@ pub fn Dossier.assess(self, version: Str) -> List<Assessment> fails UnknownVersi
 
 fn Dossier.assess_market(self, name: Name, proposed: Design, stale: [StaleTest]) -> Assessment {
   require @records.markets.has(name)
+  proved require every found in stale { found.is_from(@records.tests) }
   claim result.is_for(name, @records, proposed)
   claim every found in stale {
     if is_relied_on(found.position, name, @records, proposed) { result.stale_tests.has(found) }
