@@ -6,11 +6,13 @@
 import ./coverage { would_list }
 import ./decision { Decision, Outcome }
 import ./design { Design, Name, Place }
-import ./dossier { has_been_told, review_market, rules_on }
+import ./dossier { Assessment, Dossier, has_been_told, review_market, rules_on }
+import ./evidence { CompletedTest, is_outdated }
 import ./impact { Impact, has_kind, is_exactly_traced }
 import ./links { leads_to }
 import ./notification { review_after_notifying }
-import ./records { Market }
+import ./records { Market, Records }
+import ./reruns { is_relied_on }
 import ./review { Finding, change_has_a_finding, review }
 import ./rulings { Rulings }
 import ./tables { Row, Situation, Table }
@@ -317,4 +319,119 @@ pub proof fn changed_part_is_never_passed_over(
   }
 
   design.some_attribute_differs(designs[market.approved], proposed, part)
+}
+
+// Whether the run is the study's, is for the market, and covers the target.
+spec fn is_evidence(run: CompletedTest, study: Name, market: Name, target: Name) -> Bool {
+  run.name == study and run.is_used_in(market) and run.covers.has(target)
+}
+
+spec fn lists(assessment: Assessment, position: Int) -> Bool {
+  assessment.stale_tests.any(stale => stale.position == position)
+}
+
+// If a study ever covered a function, or a part that's still there, for a market, then one of its
+// runs that did so either still applies or is listed.
+pub proof fn rerun_never_hides_missing_evidence(
+  dossier: Dossier,
+  version: Name,
+  position: Int,
+  market: Name,
+  target: Name,
+) {
+  spec supplied = dossier.records
+
+  require supplied.designs.has(version), 0 <= position < supplied.tests.size
+  require supplied.tests[position].is_used_in(market), supplied.tests[position].covers.has(target)
+  require supplied.functions.has(target) or supplied.designs[version].parts.has(target)
+
+  claim if dossier.assess(version) returns assessments {
+    every assessment in assessments {
+      if assessment.market == market {
+        any at, run in supplied.tests {
+          is_evidence(run, supplied.tests[position].name, market, target)
+            and (lists(assessment, at)
+              or not is_outdated(run, supplied.designs[run.version], supplied.designs[version]))
+        }
+      }
+    }
+  }
+
+  some_evidence_is_relied_on(supplied, supplied.designs[version], position, market, target)
+}
+
+proof fn some_evidence_is_relied_on(
+  supplied: Records,
+  proposed: Design,
+  position: Int,
+  market: Name,
+  target: Name,
+) {
+  require 0 <= position < supplied.tests.size
+  require supplied.tests[position].is_used_in(market), supplied.tests[position].covers.has(target)
+  require supplied.functions.has(target) or proposed.parts.has(target)
+  claim any at, run in supplied.tests {
+    is_evidence(run, supplied.tests[position].name, market, target)
+      and is_relied_on(at, market, supplied, proposed)
+  }
+
+  study = supplied.tests[position].name
+  if supplied.tests.find_last_where(run => is_evidence(run, study, market, target))
+      is some(latest) {
+    prove is_relied_on(latest, market, supplied, proposed)
+  }
+}
+
+// So where no two tests share a name, every outdated test is listed in each market that it's for.
+pub proof fn latest_run_is_never_left_out(dossier: Dossier, version: Name, position: Int) {
+  spec supplied = dossier.records
+
+  require supplied.designs.has(version), 0 <= position < supplied.tests.size
+
+  spec run = supplied.tests[position]
+
+  require every later in position + 1..supplied.tests.size {
+    supplied.tests[later].name != run.name
+  }
+
+  require is_outdated(run, supplied.designs[run.version], supplied.designs[version])
+
+  claim if dossier.assess(version) returns assessments {
+    every assessment in assessments {
+      lists(assessment, position) == run.is_used_in(assessment.market)
+    }
+  }
+}
+
+// Whatever versions the two ran on, and whether or not the rerun still applies.
+pub proof fn repeated_run_is_never_listed(
+  dossier: Dossier,
+  version: Name,
+  earlier: Int,
+  later: Int,
+) {
+  spec tests = dossier.records.tests
+
+  require 0 <= earlier < later < tests.size, tests[earlier].name == tests[later].name
+  require every target in tests[earlier].covers { tests[later].covers.has(target) }
+
+  claim if dossier.assess(version) returns assessments {
+    every assessment in assessments {
+      if tests[later].is_used_in(assessment.market) { not lists(assessment, earlier) }
+    }
+  }
+}
+
+// A review has the decision and what's due, for the market and for each change and total.
+pub proof fn tests_never_alter_a_review(one: Dossier, other: Dossier, version: Name) {
+  require identical(other.records, Records { ..one.records, tests: other.records.tests })
+  claim if one.assess(version) returns before {
+    if other.assess(version) returns after {
+      every first in before {
+        every second in after {
+          if first.market == second.market { identical(first.review, second.review) }
+        }
+      }
+    }
+  }
 }
