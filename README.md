@@ -43,7 +43,7 @@ They're one JSON file, like [examples/meter.json](examples/meter.json).
 |-|-|
 | `kinds`, `attributes`, `functions` | The names that designs, tests and rows may use. Any other is refused as a misspelling. |
 | `designs` | Each version's `parts`. A part has a `kind`, the parts and functions that it directly `affects`, and optionally `attributes`, which are numbers or texts. |
-| `tests` | Optional. Each has a `name`, the `version` that it ran on, the functions or parts that it `covers`, and the `markets` that rely on it, if not all do. |
+| `tests` | Optional. Each has a `name`, the `version` that it ran on, the functions or parts that it `covers`, and the `markets` that rely on it, if not all do. A rerun has the same name as an earlier test. |
 | `markets` | Each market's `approved` version and its `tables`, and optionally `notified` and `rulings`. A table has a `name`, `rows`, and optionally `totals`. |
 
 A row has an `outcome`, which is `document`, `notify`, `seek_approval` or `specialist`, and any of
@@ -62,6 +62,26 @@ each function that it affects has such a row. A row that names no function does 
 
 A total, such as `{"at_least": 2, "outcome": "notify"}`, applies once that many changed attributes
 fall under the table's rows. NOTES.md has the finer rules.
+
+## Reruns
+
+To record a rerun, keep the old run, and add the new one further down `tests`. Give it exactly the
+same name, and the version that it ran on.
+
+    "tests": [
+      {"name": "Accuracy study", "version": "A", "covers": ["measure glucose"]},
+      {"name": "Accuracy study", "version": "C", "covers": ["measure glucose"]}
+    ]
+
+The run on A is then *replaced*, and is left out of both reports. The rerun is judged like any other
+test, so it's listed if something that it depends on differs from C. It alters no decision, and nothing
+that's due.
+
+If an old run is still listed, compare its `markets` and `covers` with the rerun's.
+
+- A rerun replaces a run only in the markets that rely on the rerun.
+- It has to cover every function and part that the old run does, alone or with other reruns. It can
+  leave out a part that's in neither its own version nor the proposed one.
 
 ## Notifications and rulings
 
@@ -148,8 +168,12 @@ These are proved of the library, for all records.
   at least its decision is due.
 - A change is a correction, or an attribute is withdrawn, exactly when the rule above says so, and at
   least "notify" is then due. The market's due is the strictest of all these, and no more.
-- A test is listed in a market exactly when the market relies on it and something that it depends on
-  has changed. It's blamed on just the changed parts that lead to what it covers.
+- A test is listed in a market exactly when it's for that market, hasn't been replaced there, and
+  something that it depends on has changed. It's blamed on just the changed parts that lead to what it
+  covers. The last test of each name is never replaced, so none is if no two share a name.
+- If a study has covered a function for a market, or a part that the proposed design has, then one of
+  its runs that did so either still applies or is listed.
+- The tests, and so reruns, alter no decision and nothing that's due.
 
 Of the command, it's proved that it exits with 0 only after it has written all of the report that it
 made, unless it was asked for help.
@@ -176,4 +200,5 @@ a market, that a test's lists aren't empty, that no attribute is named `kind` or
 sizes and totals are in range.
 
 Scripts run the built command with its output lost in several ways, and on 5,000 parts in 5 versions
-and 20 markets, where a report takes under two seconds, or about two with 40,000 rulings.
+and 20 markets, where a report takes under two seconds, or about two with 40,000 rulings. With 55,000
+more runs in `tests`, it takes about six.

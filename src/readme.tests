@@ -1,6 +1,8 @@
 // The library as another project sees it, starting with the example from README.md.
 
-import filing_check { Design, Dossier, Market, Notification, Part, Records, Row, Ruling, Table }
+import filing_check {
+  CompletedTest, Design, Dossier, Market, Notification, Part, Records, Row, Ruling, Table,
+}
 import json
 import ./helpers { sample }
 import ./report
@@ -32,6 +34,20 @@ test "a caller can build records in code, and name the failures" {
   expect Dossier(supplied).assess("B")[0].review.decision == :settled(:notify)
   expect Dossier(supplied).assess("Z") fails filing_check.UnknownVersion { version: "Z" }
   expect Dossier(Records { ..supplied, kinds: Set() }) fails filing_check.BadRecords { .. }
+}
+
+test "a caller can record a rerun" {
+  var supplied = json.decode_strict<Records>(sample)
+  supplied.tests.push(CompletedTest {
+    name: "Accuracy study",
+    version: "C",
+    covers: ["measure glucose"],
+  })
+
+  listed = Dossier(supplied)
+    .assess("C")
+    .map(assessment => assessment.stale_tests.map(stale => stale.completed.name))
+  expect listed == [[], ["Drop test"], []]
 }
 
 const japan_report = `
