@@ -141,6 +141,8 @@ fn markets_to_hold(records_json: Str, version: Str) -> List<Text> {
 
 These are proved of the library, for all records.
 
+**Records and changes**
+
 - Records are refused exactly when they have a mistake, in any design, test or market. A mistake is an
   undeclared kind, attribute or function, a version, part or market that doesn't exist, a list as an
   attribute's value, a part with a function's name, or a market's two tables with one name. So is a
@@ -148,46 +150,61 @@ These are proved of the library, for all records.
   its versions.
 - Each market gets one assessment, made from its own tables, approved version, notification and
   rulings.
-- Unless the market has approved one of the steps, the decision on the last of several steps asks for
-  at least the filing that the tables require of the combined change, whatever has been notified or
-  ruled. If that's an approval, it stays due. With no rulings, the two decisions are the same.
-- Each changed attribute is listed exactly once per market, with its two values, and no other is. A
-  part that differs in any way is listed, and never gets "nothing to file". That a value is looked up
-  under its right name is only tested.
+- Each changed attribute is listed exactly once per market, with its two values, and no other is. If a
+  part differs in any way, it's listed, and the market's decision isn't "nothing to file". That a value
+  is looked up under its right name is only tested.
 - A change is followed to every function that it affects, and to no other. It's judged as its part's
   kind in each design, and as no other.
-- A ruling applies to a change or total exactly when it's in force, names it and covers it.
-- Unless a ruling applies to it, a change that no row classifies goes to a specialist. So does one
-  where, for one of the part's kinds, no row fits a design that has it as that kind, going by that
-  design's own links.
-- A decision is at least as strict as every row, total and ruling that applies, except that what has a
-  ruling isn't referred. It asks for nothing that the tables, their gaps or the rulings don't call
-  for. Sizes are compared exactly.
-- A notification alters no decision. A change or total has nothing due only if the market's
-  notification is in force and covers it, and its decision is to document or notify. For any other,
-  at least its decision is due.
-- A change is a correction, or an attribute is withdrawn, exactly when the rule above says so, and at
-  least "notify" is then due. The market's due is the strictest of all these, and no more.
+
+**Decisions**
+
+- Until a market approves a new version, small steps need at least the filing that its tables require
+  of the combined change. No notification or ruling lowers that decision, and a required approval stays
+  due. With no rulings, the decision is the same as for one step.
+- A change that no row classifies goes to a specialist, unless a ruling applies to it. A row isn't
+  enough if it only fits by mixing the two designs, such as the part's old kind with its new links.
+- A decision is at least as strict as every row, total and ruling that applies, but a ruling takes the
+  place of "ask a specialist". It asks for nothing more than those and any unclassified change call for.
+- Sizes are compared exactly. If a row has a `size` and either value isn't a number, the row says "ask
+  a specialist" in place of its own outcome. So a ruling can then settle the change for less.
+- A ruling applies to a change or total exactly when its `from` is the approved version, and it names
+  and covers that change or total. So even a ruling of "seek approval" stops applying if the value
+  moves again, or the total counts a change that it didn't cover.
+
+**What's due**
+
+- A notification alters no decision.
+- A change or total has nothing due only if the market's notification covers it, and its decision is to
+  document or notify. For any other, at least its decision is due.
+- A change is marked as a correction, or listed as withdrawn, exactly when the market was told of
+  another value that needed more than documenting by itself, not counting totals. At least "notify" is
+  then due.
+- What's due in a market is the strictest of what's due for its changes, totals and withdrawals.
+
+**Tests and reruns**
+
 - A test is listed in a market exactly when it's for that market, hasn't been replaced there, and
   something that it depends on has changed. It's blamed on just the changed parts that lead to what it
   covers. The last test of each name is never replaced, so none is if no two share a name.
-- If a study has covered a function for a market, or a part that the proposed design has, then one of
-  its runs that did so either still applies or is listed.
+- Reruns never hide that a function lacks evidence: if a study has covered it for a market, one of the
+  runs that did so either still applies or is listed. The same goes for a part, but only while it keeps
+  its name. Nothing checks that a rerun covers a renamed part.
 - The tests, and so reruns, alter no decision and nothing that's due.
 
 Of the command, it's proved that it exits with 0 only after it has written all of the report that it
 made, unless it was asked for help.
 
 **Where the proofs stop.** They begin once the JSON has been read, and end at the library's answer.
-They're about calls that return, so they don't rule out a crash. And they know only the links that
-are recorded: "affects" and "depends on" mean a chain whose links may each come from either of the two
-designs.
+They don't rule out a crash. They know only the links that are recorded: "affects" and "depends on"
+mean a chain whose links may each come from either of the two designs. And they compare numbers by
+value, so 2.1 to 2.10 is no change. Write a software version in quotes.
 
 **Only tested.**
 
-- That the text and JSON reports show all of the library's answer, in the right words. Both are
-  compared in full on random devices, for each possible decision, and on a device with long lists.
-  Any character of a text can be read back from either.
+- That the text and JSON reports show the library's answer, in the right words. Only the text says
+  which version was notified, and which changes correct it. Both are compared in full on random
+  devices, for each possible decision, and on a device with long lists. Any character of a text can be
+  read back from either.
 - Reading the JSON, including that a misspelled or repeated field is refused.
 - The rows and gaps that are cited for a change, the tables and counts that are given for totals, the
   order of the changes, rulings, withdrawals and tests, and that no function, kind, total, ruling,
