@@ -13,8 +13,8 @@ import ./links { leads_to }
 import ./notification { review_after_notifying }
 import ./records { Market, Records }
 import ./reruns { is_relied_on }
-import ./review { Finding, change_has_a_finding, review }
-import ./rulings { Rulings }
+import ./review { Finding, Review, change_has_a_finding, review }
+import ./rulings { Ruling, Rulings }
 import ./tables { Row, Situation, Table }
 
 // Whether the row's attribute, kind and function all fit a change at this place.
@@ -267,6 +267,71 @@ proof fn row_is_called_for(
   require is_exactly_traced(change, approved, version, functions)
   require is_required_by(row, market_tables, change.change.place, approved, version, functions)
   claim tables.calls_for(market_tables, change, row.outcome)
+}
+
+// Whether the ruling's versions differ here, and the market has approved no change there since.
+spec fn is_outstanding(
+  ruling: Ruling,
+  place: Place,
+  market: Market,
+  designs: Map<Name, Design>,
+) -> Bool {
+  market.rulings.has(ruling)
+    and designs.get(market.approved) is some(approved)
+    and designs.get(ruling.from) is some(from)
+    and designs.get(ruling.version) is some(ruled)
+    and from.value(place) != ruled.value(place)
+    and approved.value(place) == from.value(place)
+}
+
+spec fn heeds(found: Review, ruling: Ruling) -> Bool {
+  does_at_least(found.decision, ruling.outcome.as_outcome)
+    or (found.decision is :specialist(_) and found.due is :specialist(_))
+}
+
+// However the change has moved on, and whatever else has been approved, the filing that a
+// specialist asked for is made or a specialist is asked again. Only a ruling on this very change
+// can end that.
+pub proof fn ruling_on_a_change_never_vanishes(
+  market: Market,
+  designs: Map<Name, Design>,
+  functions: [Name],
+  proposed: Design,
+  place: Place,
+  ruling: Ruling,
+) {
+  require has_versions(market, designs), is_outstanding(ruling, place, market, designs)
+  require ruling.part == place.part, ruling.attribute == place.attribute, ruling.table is none
+  require designs[market.approved].value(place) != proposed.value(place)
+  require not is_ruled(market, designs, functions, proposed, place)
+  require review_market(market, designs, functions, proposed) returns _
+  claim heeds(review_market(market, designs, functions, proposed), ruling)
+}
+
+// The same for a total that's reached, while it counts one of the attributes that were ruled on.
+pub proof fn ruling_on_a_total_never_vanishes(
+  market: Market,
+  designs: Map<Name, Design>,
+  functions: [Name],
+  proposed: Design,
+  place: Place,
+  row: Row,
+  ruling: Ruling,
+) {
+  require has_versions(market, designs), is_outstanding(ruling, place, market, designs)
+  require ruling.part is none, ruling.attribute is none
+  require every counted in market.tables {
+    if ruling.table == counted.name {
+      is_required_by(row, [counted], place, designs[market.approved], proposed, functions)
+    }
+  }
+
+  require review_market(market, designs, functions, proposed) returns _
+  require any reached in review_market(market, designs, functions, proposed).totals {
+    ruling.table == reached.table and reached.rulings.size == 0
+  }
+
+  claim heeds(review_market(market, designs, functions, proposed), ruling)
 }
 
 // A market is never left believing in a value that it had to be told of, whatever the rulings say.
