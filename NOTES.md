@@ -21,8 +21,8 @@
 7. A test that a market relies on is never left standing after something that it depends on has
    changed, and no other test is listed. A market relies on a run until reruns have taken its place.
 8. Records with a mistake get no decision, wherever the mistake is.
-9. Both reports show every decision, change, function, row, total, ruling, withdrawal and test in the
-   library's answer, and what's due. The command never exits with 0 if its report was lost.
+9. Both reports show every decision, change, function, row, total, ruling, lapse, withdrawal and test
+   in the library's answer, and what's due. The command never exits with 0 if its report was lost.
 10. A notification or ruling excuses only the very changes that it covered, in its own market.
 11. No series of notifications or rulings avoids an approval that the tables require for the combined
     change.
@@ -30,6 +30,7 @@
 13. A notification never alters a decision.
 14. A rerun never alters a decision, or what's due.
 15. Where no two tests share a name, none is replaced.
+16. A lapsed ruling always sends its change or total to a specialist, and never lowers a filing.
 
 ## Other rules
 
@@ -77,12 +78,15 @@
 
 ### Notifications and rulings
 
-- An entry whose `from` isn't the market's approved version has no effect, but is still checked for
-  mistakes. Any other covers a change if checking its `version` would list the same part, attribute,
-  new value, kinds and affected functions. It covers a total if it covers every change that's counted.
+- An entry whose `from` isn't the market's approved version covers nothing, but is still checked for
+  mistakes, and a ruling can still lapse. Any other covers a change if checking its `version` would
+  list the same part, attribute, new value, kinds and affected functions. It covers a total if it
+  covers every change that's counted.
 - A ruling applies to the change that it names, or to its table's totals, while it covers them. They
   then get the strictest of the rulings and the filing that they already required, and no specialist.
   A ruling on a table settles none of its changes, and rulings on the changes don't settle a total.
+- A ruling is weighed against the filing of its own change or total, and of each total by itself. So
+  it can lapse even if the market has to seek approval for something else.
 - A covered change or total has nothing due if its decision is "document internally" or "notify". For
   any other, its decision is due.
 - If the notified version, with rulings, gives a change anything but "document internally", and the

@@ -95,7 +95,7 @@ This market was last told of C while B was approved, and a specialist has ruled 
 A ruling's `outcome` is `document`, `notify` or `seek_approval`. To rule on a table's totals, give
 `table` in place of `part` and `attribute`.
 
-An entry counts while its `from` is the approved version, and only for the changes that it *covers*:
+An entry applies while its `from` is the approved version, and only to the changes that it *covers*:
 those that its own version has too, with the same new value, kinds and affected functions. It covers a
 total if it covers every change that the total counts.
 
@@ -114,9 +114,26 @@ With those entries, the sample's report on C says:
         ruling SR-1: document internally
         already notified
 
-In JSON, each change and total has its own `decision`, `due` and `rulings`, which are the references
-that apply. A market's `withdrawn` gives each `part`, `attribute` and the value `told`, which is left
-out if the market was told that the attribute was removed.
+A ruling of `notify` or `seek_approval` has *lapsed* on the change that it names, or on a reached
+total of its table, when all of these hold:
+
+- No ruling applies to that change or total.
+- The attribute differs between the ruling's `from` and `version`, and the approved version has
+  `from`'s value. For a total, that's so of some attribute that it counts.
+- The ruling is stricter than the filing that the change or total otherwise requires.
+
+That change or total goes to a specialist, with its filing as the "at least", until a new ruling
+applies. A ruling goes by names, so it doesn't follow a part, attribute or table that's renamed.
+
+    battery, mah: 220 -> 226
+      affects measure
+      Changes, row 1: document internally
+      ruling SR-1 (seek approval) has lapsed: ask a specialist
+
+In JSON, each change and total has its own `decision` and `due`. Its `rulings` are the references that
+apply, and its `lapsed_rulings` those that have lapsed, both in the records' order. A market's
+`withdrawn` gives each `part`, `attribute` and the value `told`, which is left out if the market was
+told that the attribute was removed.
 
 ## The library
 
@@ -164,12 +181,17 @@ These are proved of the library, for all records.
 - A change that no row classifies goes to a specialist, unless a ruling applies to it. A row isn't
   enough if it only fits by mixing the two designs, such as the part's old kind with its new links.
 - A decision is at least as strict as every row, total and ruling that applies, but a ruling takes the
-  place of "ask a specialist". It asks for nothing more than those and any unclassified change call for.
+  place of "ask a specialist". It asks for nothing more than those, any unclassified change and any
+  lapsed ruling call for.
 - Sizes are compared exactly. If a row has a `size` and either value isn't a number, the row says "ask
   a specialist" in place of its own outcome. So a ruling can then settle the change for less.
 - A ruling applies to a change or total exactly when its `from` is the approved version, and it names
-  and covers that change or total. So even a ruling of "seek approval" stops applying if the value
-  moves again, or the total counts a change that it didn't cover.
+  and covers that change or total.
+- A ruling has lapsed exactly when the three conditions above hold. Its change or total then goes to a
+  specialist, with its filing unaltered, and a specialist is due whatever the market was told.
+- A specialist's filing never just vanishes. While the attribute that was ruled on is changed, and its
+  approved value is the one that the ruling started from, the market gets that filing or goes to a
+  specialist, unless a ruling applies to the new change. So too for a total that's still reached.
 
 **What's due**
 

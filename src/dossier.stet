@@ -134,6 +134,12 @@ pub fn review_market(
   claim Rulings(market.rulings, market.approved, designs, functions) returns _
   claim review(market.tables, designs[market.approved], proposed, functions, own) returns _
   claim result.decision == untold.decision
+  claim every finding in result.findings { finding.follows(market.tables, own) }
+  claim every reached in result.totals {
+    any same in untold.totals {
+      same.table == reached.table and same.rulings == reached.rulings
+    }
+  }
 
   claim if market.notified_version() is some(version) {
     designs.has(version)
@@ -169,6 +175,19 @@ pub fn review_market(
           and (result.due.honors(outcome)
             or has_been_told(finding.impact, market, designs, functions))
       }
+    }
+  }
+
+  // A lapsed ruling always sends its change or total to a specialist, and so the market's decision.
+  claim every finding in result.findings {
+    if finding.lapsed_rulings.size > 0 {
+      finding.decision is :specialist(_) and result.decision is :specialist(_)
+    }
+  }
+
+  claim every reached in result.totals {
+    if reached.lapsed_rulings.size > 0 {
+      reached.decision is :specialist(_) and result.decision is :specialist(_)
     }
   }
 

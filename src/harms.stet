@@ -13,7 +13,7 @@ import ./links { leads_to }
 import ./notification { review_after_notifying }
 import ./records { Market, Records }
 import ./reruns { is_relied_on }
-import ./review { Finding, Review, change_has_a_finding, review }
+import ./review { Finding, Review, change_has_a_finding, lists_changes, review }
 import ./rulings { Ruling, Rulings }
 import ./tables { Row, Situation, Table }
 
@@ -306,6 +306,23 @@ pub proof fn ruling_on_a_change_never_vanishes(
   require not is_ruled(market, designs, functions, proposed, place)
   require review_market(market, designs, functions, proposed) returns _
   claim heeds(review_market(market, designs, functions, proposed), ruling)
+
+  found = review_market(market, designs, functions, proposed)
+  change_has_a_finding(found.findings, designs[market.approved], proposed, functions, place)
+  prove every finding in found.findings {
+    if finding.impact.change.place == place { heeds(found, ruling) }
+  } by {
+    entries_are_about_it(market, designs, functions, proposed, finding)
+    prove finding.rulings.size == 0
+    prove rulings.starts_alike(ruling, finding.impact.change, designs)
+    prove ruling.subject() == :change(place)
+    prove Rulings(market.rulings, market.approved, designs, functions)
+        .is_outstanding(ruling, :change(place), finding.impact.change)
+      or ruling.outcome == :document
+    prove finding.decision.honors(ruling.outcome.as_outcome)
+      or finding.lapsed_rulings.has(ruling)
+      or ruling.outcome == :document
+  }
 }
 
 // The same for a total that's reached, while it counts one of the attributes that were ruled on.
@@ -332,6 +349,50 @@ pub proof fn ruling_on_a_total_never_vanishes(
   }
 
   claim heeds(review_market(market, designs, functions, proposed), ruling)
+
+  approved = designs[market.approved]
+  own = Rulings(market.rulings, market.approved, designs, functions)
+  untold = review(market.tables, approved, proposed, functions, own)
+  change_has_a_finding(untold.findings, approved, proposed, functions, place)
+  prove every counted in market.tables {
+    if ruling.table == counted.name and ruling.outcome != :document {
+      own.is_outstanding_on_totals(ruling, counted, untold.findings)
+    }
+  } by {
+    row_is_counted(row, counted, untold.findings, approved, proposed, functions, place)
+    prove ruling.subject() == :totals(counted.name)
+    prove every finding in untold.findings {
+      if finding.impact.change.place == place {
+        rulings.starts_alike(ruling, finding.impact.change, designs)
+      }
+    }
+  }
+
+  prove every reached in untold.totals {
+    if ruling.table == reached.table and reached.rulings.size == 0 and ruling.outcome != :document {
+      reached.decision.honors(ruling.outcome.as_outcome) or reached.lapsed_rulings.has(ruling)
+    }
+  }
+
+  prove untold.decision.honors(ruling.outcome.as_outcome) or untold.decision is :specialist(_)
+}
+
+proof fn row_is_counted(
+  row: Row,
+  counted: Table,
+  findings: [Finding],
+  approved: Design,
+  version: Design,
+  functions: [Name],
+  place: Place,
+) {
+  require lists_changes(findings, approved, version, functions)
+  require is_required_by(row, [counted], place, approved, version, functions)
+  claim any finding in findings {
+    finding.impact.change.place == place and counted.applies_to(finding.impact)
+  }
+
+  change_has_a_finding(findings, approved, version, functions, place)
 }
 
 // A market is never left believing in a value that it had to be told of, whatever the rulings say.

@@ -36,6 +36,7 @@ data ChangeEntry {
   due: Text,
   reasons: List<Text>,
   rulings: List<Name>,
+  lapsed_rulings: List<Name>,
 }
 
 data TotalEntry {
@@ -45,6 +46,7 @@ data TotalEntry {
   decision: Text,
   due: Text,
   rulings: List<Name>,
+  lapsed_rulings: List<Name>,
 }
 
 data WithdrawalEntry { part: Name, attribute: Name, told: Value? }
@@ -71,6 +73,7 @@ fn change_entry(finding: Finding) -> ChangeEntry {
     due: decision_name(finding.due),
     reasons: finding.reasons.map(report.reason_words),
     rulings: finding.rulings.map(ruling => ruling.reference),
+    lapsed_rulings: finding.lapsed_rulings.map(ruling => ruling.reference),
   }
 }
 
@@ -82,6 +85,7 @@ fn total_entry(reached: ReachedTotal) -> TotalEntry {
     decision: decision_name(reached.decision),
     due: decision_name(reached.due),
     rulings: reached.rulings.map(ruling => ruling.reference),
+    lapsed_rulings: reached.lapsed_rulings.map(ruling => ruling.reference),
   }
 }
 

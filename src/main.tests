@@ -153,7 +153,7 @@ test "the JSON report has the same answers" with scenarios {
 
 const eu_totals_in_json = `
   [{"table": "Changes", "changes": 2, "total": {"at_least": 2, "outcome": "notify"},
-    "decision": "notify", "due": "notify", "rulings": []}]
+    "decision": "notify", "due": "notify", "rulings": [], "lapsed_rulings": []}]
   `
 
 const japan_in_json = `
@@ -163,10 +163,11 @@ const japan_in_json = `
     "changes": [
       {"part": "carton", "attribute": "font", "before": "serif", "after": "sans", "functions": [],
         "decision": "specialist", "at_least": "nothing", "due": "specialist",
-        "reasons": ["no row fits this change to a label part: ask a specialist"], "rulings": []},
+        "reasons": ["no row fits this change to a label part: ask a specialist"], "rulings": [],
+        "lapsed_rulings": []},
       {"part": "strip port", "attribute": "wall_mm", "before": 1.040000, "after": 1.080000,
         "functions": ["measure glucose"], "decision": "notify", "at_least": "notify", "due": "notify",
-        "reasons": ["Hardware, row 1: notify"], "rulings": []}
+        "reasons": ["Hardware, row 1: notify"], "rulings": [], "lapsed_rulings": []}
     ],
     "totals": [],
     "withdrawn": [],

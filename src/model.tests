@@ -175,23 +175,64 @@ fn model_combine(decisions: [Decision]) -> Decision {
   strictest_named(names)
 }
 
-fn with_rulings(said: [Outcome], applied: [Ruling]) -> Decision {
+fn with_rulings(said: [Outcome], applied: [Ruling], lapsed: [Ruling]) -> Decision {
   var names = said.map(outcome => Text(outcome.name))
   for ruling in applied {
     names.retain(name => name != "specialist")
     names.push(ruling.outcome.name)
   }
 
+  if lapsed.size > 0 { names.push("specialist") }
   strictest_named(names)
 }
 
-fn model_decision(supplied: Records, market: Market, found: Difference) -> Decision {
+// Which of the named rulings have lapsed on a change, or on a total of these changes.
+fn lapsed_among(
+  supplied: Records,
+  market: Market,
+  named: [Ruling],
+  about: [Difference],
+  said: [Outcome],
+) -> List<Ruling> {
+  named.filter(ruling => {
+    is_stricter = match ruling.outcome {
+      :document => false
+      :notify => not said.has(:notify) and not said.has(:seek_approval)
+      :seek_approval => not said.has(:seek_approval)
+    }
+
+    is_stricter and about.any(found => {
+      values = [ruling.from, ruling.version, market.approved].map(
+        version => look_up(supplied.designs[version], found.part, found.attribute)
+      )
+      values[0] != values[1] and values[0] == values[2]
+    })
+  })
+}
+
+fn model_outcomes(market: Market, found: Difference) -> List<Outcome> {
   var outcomes = List<Outcome>()
   for said in rows_say(market.tables.flat_map(each_table => each_table.rows), found) {
     if said.is_empty() { outcomes.push(:specialist) } else { outcomes += said }
   }
 
-  with_rulings(outcomes, model_rulings(supplied, market, found))
+  outcomes
+}
+
+fn model_lapses(supplied: Records, market: Market, found: Difference) -> List<Ruling> {
+  named = market.rulings.filter(
+    ruling => ruling.part == found.part and ruling.attribute == found.attribute
+  )
+  if named.is_empty() or model_rulings(supplied, market, found).size > 0 { return [] }
+  lapsed_among(supplied, market, named, [found], model_outcomes(market, found))
+}
+
+fn model_decision(supplied: Records, market: Market, found: Difference) -> Decision {
+  with_rulings(
+    model_outcomes(market, found),
+    model_rulings(supplied, market, found),
+    model_lapses(supplied, market, found),
+  )
 }
 
 // What's due of a decision on these differences, if none of them is a correction.
@@ -227,21 +268,25 @@ fn model_totals(supplied: Records, market: Market, found: [Difference]) -> List<
   var reached = List<ReachedTotal>()
   for counted in market.tables {
     under = counted_by(counted, found)
-    applied = market.rulings.filter(ruling => {
-      ruling.table == counted.name
-        and under.all(
-          difference => covers(supplied, market, ruling.from, ruling.version, difference)
-        )
+    named = market.rulings.filter(ruling => ruling.table == counted.name)
+    applied = named.filter(ruling => {
+      under.all(difference => covers(supplied, market, ruling.from, ruling.version, difference))
     })
 
     for total in counted.totals {
       if under.size < total.at_least { continue }
-      decided = with_rulings([total.outcome], applied)
+      var lapsed = List<Ruling>()
+      if applied.is_empty() {
+        lapsed = lapsed_among(supplied, market, named, under, [total.outcome])
+      }
+
+      decided = with_rulings([total.outcome], applied, lapsed)
       reached.push(ReachedTotal {
         table: counted.name,
         changes: under.size,
         total,
         rulings: applied,
+        lapsed_rulings: lapsed,
         decision: decided,
         due: model_due(supplied, market, decided, under),
       })
@@ -304,6 +349,8 @@ fn expect_as_in_model(supplied: Records, assessment: Assessment, proposed: Desig
   expect assessment.review.findings.map(finding => finding.decision) == decisions
   expect assessment.review.findings.map(finding => finding.rulings)
     == expected.map(difference => model_rulings(supplied, market, difference))
+  expect assessment.review.findings.map(finding => finding.lapsed_rulings)
+    == expected.map(difference => model_lapses(supplied, market, difference))
   expect expected == assessment.review.findings.map(finding => Difference {
     part: finding.impact.change.place.part,
     attribute: finding.impact.change.place.attribute,
@@ -369,7 +416,7 @@ test "every market's assessment matches the model" (seed: u32) {
 
 // Few devices have a change that lands just on a row's limit, so this tries many.
 test "a long run of devices matches the model" {
-  set_time_limit(120s)
+  set_time_limit(480s)
   for seed in 0..2000 { expect_all_as_in_model(random_records(u32(seed))) }
 }
 

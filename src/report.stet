@@ -63,16 +63,22 @@ fn total_words(reached: ReachedTotal) -> Text {
 }
 
 // What has been done about a change or a total.
-fn progress_lines(applied: [Ruling], due: Decision) -> List<Text> {
+fn progress_lines(applied: [Ruling], lapsed: [Ruling], due: Decision) -> List<Text> {
   var lines = applied.map(
     ruling => "    ruling {ruling.reference}: {outcome_words(ruling.outcome.as_outcome)}"
   )
+  for ruling in lapsed {
+    ruled = outcome_words(ruling.outcome.as_outcome)
+    lines.push("    ruling {ruling.reference} ({ruled}) has lapsed: ask a specialist")
+  }
+
   if due == :settled(:nothing) { lines.push("    already notified") }
   lines
 }
 
 fn total_lines(reached: ReachedTotal) -> List<Text> {
-  ["  {total_words(reached)}"] + progress_lines(reached.rulings, reached.due)
+  ["  {total_words(reached)}"]
+    + progress_lines(reached.rulings, reached.lapsed_rulings, reached.due)
 }
 
 fn finding_lines(finding: Finding) -> List<Text> {
@@ -80,7 +86,7 @@ fn finding_lines(finding: Finding) -> List<Text> {
   functions = finding.impact.functions
   if not functions.is_empty() { lines.push("    affects {functions.join(", ")}") }
   lines += finding.reasons.map(reason => "    {reason_words(reason)}")
-  lines += progress_lines(finding.rulings, finding.due)
+  lines += progress_lines(finding.rulings, finding.lapsed_rulings, finding.due)
   if finding.is_correction { lines.push("    corrects the notification") }
   lines
 }

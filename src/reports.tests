@@ -68,6 +68,15 @@ fn rulings_text(applied: [Ruling]) -> Text {
     .join("")
 }
 
+fn lapses_text(lapsed: [Ruling]) -> Text {
+  lapsed
+    .map(ruling => {
+      words = if ruling.outcome == :notify { "notify" } else { "seek approval" }
+      "    ruling {ruling.reference} ({words}) has lapsed: ask a specialist\n"
+    })
+    .join("")
+}
+
 fn expected_text(assessment: Assessment, proposed: Str) -> Text {
   found = assessment.review
   var text =
@@ -85,7 +94,7 @@ fn expected_text(assessment: Assessment, proposed: Str) -> Text {
     }
 
     for reason in finding.reasons { text += "    {reason_text(reason)}\n" }
-    text += rulings_text(finding.rulings)
+    text += rulings_text(finding.rulings) + lapses_text(finding.lapsed_rulings)
     if wording(finding.due).1 == "nothing" { text += "    already notified\n" }
     if finding.is_correction { text += "    corrects the notification\n" }
   }
@@ -94,7 +103,7 @@ fn expected_text(assessment: Assessment, proposed: Str) -> Text {
     count = if reached.changes == 1 { "1 change" } else { "{reached.changes} changes" }
     text += "  {reached.table}, total of {reached.total.at_least} or more ({count}): "
     text += "{outcome_text(reached.total.outcome)}\n"
-    text += rulings_text(reached.rulings)
+    text += rulings_text(reached.rulings) + lapses_text(reached.lapsed_rulings)
     if wording(reached.due).1 == "nothing" { text += "    already notified\n" }
   }
 
@@ -143,6 +152,7 @@ data SeenChange {
   due: Text,
   reasons: List<Text>,
   rulings: List<Name>,
+  lapsed_rulings: List<Name>,
 }
 
 data SeenTotal {
@@ -152,6 +162,7 @@ data SeenTotal {
   decision: Text,
   due: Text,
   rulings: List<Name>,
+  lapsed_rulings: List<Name>,
 }
 
 data SeenWithdrawal { part: Text, attribute: Text, told: Value? }
@@ -177,6 +188,7 @@ fn expected_entry(assessment: Assessment) -> SeenMarket {
       due: wording(finding.due).1,
       reasons: finding.reasons.map(reason_text),
       rulings: finding.rulings.map(ruling => ruling.reference),
+      lapsed_rulings: finding.lapsed_rulings.map(ruling => ruling.reference),
     }),
     totals: found.totals.map(reached => SeenTotal {
       table: reached.table,
@@ -185,6 +197,7 @@ fn expected_entry(assessment: Assessment) -> SeenMarket {
       decision: wording(reached.decision).1,
       due: wording(reached.due).1,
       rulings: reached.rulings.map(ruling => ruling.reference),
+      lapsed_rulings: reached.lapsed_rulings.map(ruling => ruling.reference),
     }),
     withdrawn: found.withdrawn.map(change => SeenWithdrawal {
       part: change.place.part,
@@ -232,7 +245,7 @@ test "both reports show every way that a ruling or a notification can appear" {
     written += report.text(assessments, "C")
   }
 
-  for words in ["ruling SR", "already notified", "corrects the", "Withdrawn, so"] {
+  for words in ["ruling SR", "has lapsed", "already notified", "corrects the", "Withdrawn, so"] {
     expect written.contains(words)
   }
 }

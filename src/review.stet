@@ -5,7 +5,7 @@
 import ./decision { Decision, Outcome, combine }
 import ./design { Change, Design, Name, Place, lists_each_change_once }
 import ./impact { Impact, is_exactly_traced, trace_changes }
-import ./rulings { Ruling, Rulings, decide, is_exact }
+import ./rulings { Ruling, Rulings, decide, has_lapsed, is_exact }
 import ./tables { Reason, Table, Total, calls_for, classify }
 
 // One changed attribute, and what it would require by itself.
@@ -13,6 +13,7 @@ pub data Finding {
   impact: Impact,
   reasons: List<Reason>,
   rulings: List<Ruling>,  // those that apply
+  lapsed_rulings: List<Ruling> = [],
   decision: Decision,
   due: Decision,
   is_correction: Bool = false,  // whether it has to correct what the market was told
@@ -24,6 +25,7 @@ pub data ReachedTotal {
   changes: Int,
   total: Total,
   rulings: List<Ruling>,  // those that apply
+  lapsed_rulings: List<Ruling> = [],
   decision: Decision,
   due: Decision,
 }
@@ -37,14 +39,25 @@ pub data Review {
   withdrawn: List<Change> = [],  // from the value that the market was told, to the approved one
 }
 
-// Whether the finding has just the rulings that apply, and its decision does all that they and the
-// tables call for, and asks for nothing else.
+// Whether the finding has just the rulings that apply or have lapsed, and its decision does all
+// that they and the tables call for, and asks for nothing else.
 internal spec fn Finding.follows(self, market_tables: [Table], in_force: Rulings) -> Bool {
   (every ruling: Ruling {
     @rulings.has(ruling) == in_force.applies_to_change(ruling, @impact)
   })
+    and (every ruling: Ruling {
+      @lapsed_rulings.has(ruling)
+        == (in_force.is_outstanding(ruling, :change(@impact.change.place), @impact.change)
+          and has_lapsed(ruling, @decision, @rulings))
+    })
     and every outcome: Outcome {
-      is_exact(@decision, outcome, calls_for(market_tables, @impact, outcome), @rulings)
+      is_exact(
+        @decision,
+        outcome,
+        calls_for(market_tables, @impact, outcome),
+        @rulings,
+        @lapsed_rulings,
+      )
     }
 }
 
@@ -56,8 +69,16 @@ fn judge(market_tables: [Table], take impact: Impact, in_force: Rulings) -> Find
 
   reasons = classify(market_tables, impact)
   applied = in_force.on_change(impact)
-  decided = decide(reasons.map(reason => reason.outcome()), applied)
-  Finding { impact, reasons, rulings: applied, decision: decided, due: decided }
+  outstanding = in_force.outstanding_on_change(impact.change)
+  decided = decide(reasons.map(reason => reason.outcome()), applied, outstanding)
+  Finding {
+    impact,
+    reasons,
+    rulings: applied,
+    lapsed_rulings: decided.lapsed,
+    decision: decided.decision,
+    due: decided.decision,
+  }
 }
 
 pub spec fn reaches(total: Total, counted: Table, findings: [Finding]) -> Bool {
@@ -72,8 +93,13 @@ spec fn ReachedTotal.follows(self, counted: Table, findings: [Finding], in_force
     and (every ruling: Ruling {
       @rulings.has(ruling) == in_force.applies_to_totals(ruling, counted, findings)
     })
+    and (every ruling: Ruling {
+      @lapsed_rulings.has(ruling)
+        == (in_force.is_outstanding_on_totals(ruling, counted, findings)
+          and has_lapsed(ruling, @decision, @rulings))
+    })
     and every outcome: Outcome {
-      is_exact(@decision, outcome, @total.outcome == outcome, @rulings)
+      is_exact(@decision, outcome, @total.outcome == outcome, @rulings, @lapsed_rulings)
     }
 }
 
@@ -90,15 +116,17 @@ fn reached_totals(counted: Table, findings: [Finding], in_force: Rulings) -> Lis
 
   changes = findings.count(finding => counted.applies_to(finding.impact))
   applied = in_force.on_totals(counted, findings)
+  outstanding = in_force.outstanding_on_totals(counted, findings)
   counted.totals.filter(total => changes >= total.at_least).map(total => {
-    decided = decide([total.outcome], applied)
+    decided = decide([total.outcome], applied, outstanding)
     ReachedTotal {
       table: counted.name,
       changes,
       total,
       rulings: applied,
-      decision: decided,
-      due: decided,
+      lapsed_rulings: decided.lapsed,
+      decision: decided.decision,
+      due: decided.decision,
     }
   })
 }
@@ -213,6 +241,18 @@ proof fn nothing_is_ruled(found: Review, market_tables: [Table], in_force: Rulin
   claim every reached in found.totals { reached.rulings.size == 0 } by {
     prove if reached.rulings.size > 0 { reached.rulings.has(reached.rulings[0]) }
   }
+
+  claim every finding in found.findings { finding.lapsed_rulings.size == 0 } by {
+    prove if finding.lapsed_rulings.size > 0 {
+      finding.lapsed_rulings.has(finding.lapsed_rulings[0])
+    }
+  }
+
+  claim every reached in found.totals { reached.lapsed_rulings.size == 0 } by {
+    prove if reached.lapsed_rulings.size > 0 {
+      reached.lapsed_rulings.has(reached.lapsed_rulings[0])
+    }
+  }
 }
 
 pub proof fn change_has_a_finding(
@@ -226,6 +266,9 @@ pub proof fn change_has_a_finding(
   claim (any finding in findings { finding.impact.change.place == place })
     == (approved.value(place) != proposed.value(place))
   claim every finding in findings {
-    if finding.impact.change.place == place { finding.impact.change.after == proposed.value(place) }
+    if finding.impact.change.place == place {
+      finding.impact.change.before == approved.value(place)
+        and finding.impact.change.after == proposed.value(place)
+    }
   }
 }

@@ -1,8 +1,9 @@
-// The answers that specialists have given, and which changes and totals they settle.
+// The answers that specialists have given, which changes and totals they settle, and where they
+// have lapsed.
 
 import ./coverage { Coverage, would_list }
 import ./decision { Decision, Outcome, strictest }
-import ./design { Design, Name, Place }
+import ./design { Change, Design, Name, Place }
 import ./impact { Impact }
 import ./review { Finding }
 import ./tables { Table }
@@ -39,13 +40,17 @@ pub fn Ruling.subject(self) -> Subject? {
   }
 }
 
-// One market's rulings that are in force. Each version is traced once, however many are about it.
+// One market's rulings. Each version is traced once, however many are about it.
 pub type Rulings {
-  by_subject: Map<Subject?, List<Ruling>> = Map(),
+  by_subject: Map<Subject?, List<Ruling>> = Map(),  // those in force
   by_version: Map<Name, Coverage> = Map(),
+  strict: Map<Subject?, List<Ruling>> = Map(),  // those that can lapse, in force or not
+  designs: read Map<Name, Design>,
 }
 
-pub fn Rulings.empty() -> Rulings { Rulings {} }
+const no_designs: Map<Name, Design> = Map()
+
+pub fn Rulings.empty() -> Rulings { Rulings { designs: no_designs } }
 
 pub fn Rulings.new(
   recorded: [Ruling],
@@ -54,7 +59,7 @@ pub fn Rulings.new(
   functions: [Name],
 ) -> Rulings {
   require designs.has(approved), recorded.all(ruling => designs.has(ruling.version))
-  claim if every ruling in recorded { ruling.from != approved } { result.is_empty() }
+  claim if recorded.is_empty() { result.is_empty() }
   claim every ruling: Ruling, change: Impact {
     result.applies_to_change(ruling, change)
       == (recorded.has(ruling)
@@ -79,10 +84,21 @@ pub fn Rulings.new(
         })
   }
 
+  claim every ruling: Ruling, subject: Subject, change: Change {
+    result.is_outstanding(ruling, subject, change)
+      == (recorded.has(ruling)
+        and ruling.outcome is :notify | :seek_approval
+        and ruling.subject() == subject
+        and starts_alike(ruling, change, designs))
+  }
+
   in_force = recorded.filter(ruling => ruling.from == approved)
+  strict = recorded.filter(ruling => ruling.outcome != :document)
   found = Rulings {
     by_subject: in_force.group_by(ruling => ruling.subject()),
     by_version: trace_versions(in_force, designs[approved], designs, functions),
+    strict: strict.group_by(ruling => ruling.subject()),
+    designs,
   }
 
   prove every ruling: Ruling, subject: Subject {
@@ -134,8 +150,41 @@ pub fn Rulings.on_totals(self, counted: Table, findings: [Finding]) -> List<Ruli
   named.filter(ruling => @by_version[ruling.version].covers_totals(counted, findings))
 }
 
+// Whether the ruling's version changed this attribute too, from the value that's now approved.
+fn Rulings.moves(self, ruling: Ruling, change: Change) -> Bool {
+  claim result == starts_alike(ruling, change, @designs)
+
+  @designs[ruling.from].value(change.place) == change.before
+    and @designs[ruling.version].value(change.place) != change.before
+}
+
+// Returns the strict rulings on the change's attribute that no approval has answered, in the order
+// of the records.
+pub fn Rulings.outstanding_on_change(self, change: Change) -> List<Ruling> {
+  claim every ruling: Ruling {
+    result.has(ruling) == @is_outstanding(ruling, :change(change.place), change)
+  }
+
+  named = @strict.get(Subject.change(change.place)) else return []
+  named.filter(ruling => @moves(ruling, change))
+}
+
+// The same for the rulings on the table, as to any change that its totals count.
+pub fn Rulings.outstanding_on_totals(self, counted: Table, findings: [Finding]) -> List<Ruling> {
+  claim every ruling: Ruling {
+    result.has(ruling) == @is_outstanding_on_totals(ruling, counted, findings)
+  }
+
+  named = @strict.get(Subject.totals(counted.name)) else return []
+  named.filter(
+    ruling => findings.any(
+      finding => @moves(ruling, finding.impact.change) and counted.applies_to(finding.impact)
+    )
+  )
+}
+
 pub spec fn Rulings.is_empty(self) -> Bool {
-  every ruling: Ruling, subject: Subject { not @has(ruling, subject) }
+  (every ruling: Ruling, subject: Subject { not @has(ruling, subject) }) and @strict.size == 0
 }
 
 spec fn Rulings.has(self, ruling: Ruling, subject: Subject) -> Bool {
@@ -159,10 +208,52 @@ pub spec fn Rulings.applies_to_totals(
     and ruled.has_all(counted, findings)
 }
 
+// Whether the attribute differs between the ruling's two versions, and the change starts from the
+// same value as the ruling did.
+pub spec fn starts_alike(ruling: Ruling, change: Change, designs: Map<Name, Design>) -> Bool {
+  designs.get(ruling.from) is some(from)
+    and designs.get(ruling.version) is some(ruled)
+    and from.value(change.place) != ruled.value(change.place)
+    and from.value(change.place) == change.before
+}
+
+pub spec fn Rulings.is_outstanding(self, ruling: Ruling, subject: Subject, change: Change) -> Bool {
+  @strict.get(subject) is some(named)
+    and named.has(ruling)
+    and starts_alike(ruling, change, @designs)
+}
+
+pub spec fn Rulings.is_outstanding_on_totals(
+  self,
+  ruling: Ruling,
+  counted: Table,
+  findings: [Finding],
+) -> Bool {
+  any finding in findings {
+    counted.applies_to(finding.impact)
+      and @is_outstanding(ruling, :totals(counted.name), finding.impact.change)
+  }
+}
+
+// Whether an outstanding ruling has lapsed on a change or a total. A lapse leaves the decision's
+// filing as it was, so this is the filing that's otherwise required.
+pub spec fn has_lapsed(ruling: Ruling, decided: Decision, applied: [Ruling]) -> Bool {
+  applied.size == 0 and not decided.honors(ruling.outcome.as_outcome)
+}
+
 // Whether the outcome is required of a change or a total, given whether the tables call for it. A
-// ruling takes away the referral, and can only add to the filing.
-spec fn is_required(outcome: Outcome, is_called_for: Bool, applied: [Ruling]) -> Bool {
-  if outcome == :specialist { return is_called_for and applied.size == 0 }
+// ruling that applies takes away the referral, and can only add to the filing. One that has lapsed
+// adds a referral, and nothing else.
+spec fn is_required(
+  outcome: Outcome,
+  is_called_for: Bool,
+  applied: [Ruling],
+  lapsed: [Ruling],
+) -> Bool {
+  if outcome == :specialist {
+    return lapsed.size > 0 or (is_called_for and applied.size == 0)
+  }
+
   is_called_for or any ruling in applied { ruling.outcome.as_outcome == outcome }
 }
 
@@ -172,16 +263,34 @@ pub spec fn is_exact(
   outcome: Outcome,
   is_called_for: Bool,
   applied: [Ruling],
+  lapsed: [Ruling],
 ) -> Bool {
-  (if is_required(outcome, is_called_for, applied) { decided.honors(outcome) })
-    and (if decided.asks_for(outcome) { is_required(outcome, is_called_for, applied) })
+  (if is_required(outcome, is_called_for, applied, lapsed) { decided.honors(outcome) })
+    and (if decided.asks_for(outcome) { is_required(outcome, is_called_for, applied, lapsed) })
 }
 
-// Returns the decision on a change or a total, from what the tables say and the rulings that apply.
-pub fn decide(outcomes: [Outcome], applied: [Ruling]) -> Decision {
-  claim every outcome: Outcome { is_exact(result, outcome, outcomes.has(outcome), applied) }
+pub data Decided { decision: Decision, lapsed: List<Ruling> = [] }
 
-  if applied.is_empty() { return strictest(outcomes) }
-  filings = outcomes.filter(outcome => outcome != :specialist)
-  strictest(filings + applied.map(ruling => ruling.outcome.as_outcome))
+// Decides a change or a total, from what the tables say and the rulings that apply or are
+// outstanding.
+pub fn decide(outcomes: [Outcome], applied: [Ruling], outstanding: [Ruling]) -> Decided {
+  claim every outcome: Outcome {
+    is_exact(result.decision, outcome, outcomes.has(outcome), applied, result.lapsed)
+  }
+
+  claim every ruling: Ruling {
+    result.lapsed.has(ruling)
+      == (outstanding.has(ruling) and has_lapsed(ruling, result.decision, applied))
+  }
+
+  if not applied.is_empty() {
+    filings = outcomes.filter(outcome => outcome != :specialist)
+    ruled = applied.map(ruling => ruling.outcome.as_outcome)
+    return Decided { decision: strictest(filings + ruled) }
+  }
+
+  unruled = strictest(outcomes)
+  filing = unruled.least_filing()
+  lapsed = outstanding.filter(ruling => ruling.outcome.as_outcome.filing.rank > filing.rank)
+  Decided { decision: if lapsed.is_empty() { unruled } else { :specialist(filing) }, lapsed }
 }

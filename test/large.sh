@@ -74,8 +74,9 @@ awk '/"approved": "v[23]"/ {
 "$PROGRAM" recorded.json v4 > report
 
 expect_lines 4 '^  Due now, after notifying v4: nothing to file$'
-expect_lines 4 '^  Due now, after notifying v3: notify$'
+expect_lines 4 '^  Due now, after notifying v3: ask a specialist, and at least notify$'
 expect_lines 20000 '^    ruling SR-[0-9]*: notify$'
+expect_lines 20000 '^    ruling SR-[0-9]* (notify) has lapsed: ask a specialist$'
 expect_lines 20000 '^    already notified$'
 expect_lines 20000 '^    corrects the notification$'
 
