@@ -197,3 +197,39 @@ test "each total is weighed by itself, and lapsed rulings keep the records' orde
     expect listed(input, "C", "totals", "decision") == ["specialist", "specialist", "seek_approval"]
   })
 }
+
+fn refusal(messages: [Str]) -> CommandResult {
+  CommandResult {
+    exit_code: 1,
+    stderr: messages.map(message => "filing-check: {message}\n").join(""),
+  }
+}
+
+test "case 5: equal numbers that are written with different decimal places are refused"
+    with scenarios {
+  (designs, message) = each(
+    (
+      [meter(), meter(version: "2.10")],
+      `designs.B.parts.lcd: "version" of "lcd" is 2.1 in "A" and 2.10 in "B"`,
+    ),
+    (
+      [meter(wall_mm: "1.5"), meter(wall_mm: "1.50")],
+      `designs.B.parts.case: "wall_mm" of "case" is 1.5 in "A" and 1.50 in "B"`,
+    ),
+  )
+  arguments = each("A", "B", "B --json")
+  with_tool(() => {
+    expect run_command("- {arguments}", input: device(designs))
+      == refusal(["{message}: write them alike, or in quotes"])
+  })
+}
+
+test "case 5: texts, and whole numbers, may be written in any way" with scenarios {
+  quoted = device([meter(version: `"2.1"`), meter(version: `"2.10"`)])
+  whole = device([meter(), meter(wall_mm: "1.00")])
+  with_tool(() => {
+    expect decided(quoted, "B") == ("document", "document")
+    expect listed(quoted, "B", "changes", "attribute") == ["version"]
+    expect printed(whole, "B") == "EU (A -> B): nothing to file\n"
+  })
+}
