@@ -54,6 +54,8 @@
 - Numbers are exact, with up to 6 decimal places, and up to about 9.2 trillion either side of 0.
   Others are refused, and never rounded. Units aren't converted, so put them in the attribute's name.
 - Names and texts are compared exactly, including their case. 1.2 and 1.20 are the same number.
+- Where versions write an attribute's number unalike, each that differs from the first version to
+  have that value is one mistake.
 - The text report writes control characters and direction marks as JSON's escapes, such as `\u200f`.
   It doesn't quote names, so where a name has a comma, only the JSON report shows where it ends.
 - A row's condition that's `null` is the same as one that's left out, so it always holds.

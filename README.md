@@ -63,6 +63,16 @@ each function that it affects has such a row. A row that names no function does 
 A total, such as `{"at_least": 2, "outcome": "notify"}`, applies once that many changed attributes
 fall under the table's rows. NOTES.md has the finer rules.
 
+**Write a software version in quotes.** As a number, 2.10 is the same as 2.1. So the records are refused
+if any two versions give the same part's attribute equal numbers that aren't whole, written with
+different numbers of decimal places. Write them alike, or in quotes. That check has limits:
+
+- Whole numbers pass, so 2.0 to 2.00 is no change.
+- So do unequal ones. 2.9 to 2.10 is a change, but is shown and measured as a fall to 2.1.
+- An exponent moves the point, so 21e-1 and 2.1 are written alike.
+- It needs the JSON as staff wrote it. A program that saves the file again may drop or add zeros.
+  Records that a caller of the library decodes or builds aren't checked.
+
 ## Reruns
 
 To record a rerun, keep the old run, and add the new one further down `tests`. Give it exactly the
@@ -139,14 +149,15 @@ told that the attribute was removed.
 
 Add it to your own project with `stet add FOLDER maker/filing_check`, where FOLDER is this one and
 `maker` is any scope. [filing_check.stet](filing_check.stet) lists what you can import. It reads no
-files and prints nothing. Decode the `Records` from JSON, or build them in code.
+files and prints nothing. `Dossier.from_json` makes every check that the command does. You can also
+decode or build the `Records` yourself, and call `Dossier(records)`. That makes every check but one:
+**it can't tell 2.1 from 2.10**, since `Records` keep only a number's value.
 
 ```stet
-import json
-import maker/filing_check { Dossier, Records }
+import maker/filing_check { Dossier }
 
 fn markets_to_hold(records_json: Str, version: Str) -> List<Text> {
-  dossier = Dossier(json.decode_strict<Records>(records_json))
+  dossier = Dossier.from_json(records_json)
   dossier.assess(version).filter_map(assessment => match assessment.review.decision {
     :settled(:seek_approval) | :specialist(_) => assessment.market
     :settled(_) => none
@@ -160,7 +171,7 @@ These are proved of the library, for all records.
 
 **Records and changes**
 
-- Records are refused exactly when they have a mistake, in any design, test or market. A mistake is an
+- Once they've been read, records are refused exactly when they have a mistake, in any design, test or market. A mistake is an
   undeclared kind, attribute or function, a version, part or market that doesn't exist, a list as an
   attribute's value, a part with a function's name, or a market's two tables with one name. So is a
   ruling that doesn't name exactly one of the market's tables, or one attribute that differs between
@@ -219,7 +230,7 @@ made, unless it was asked for help.
 **Where the proofs stop.** They begin once the JSON has been read, and end at the library's answer.
 They don't rule out a crash. They know only the links that are recorded: "affects" and "depends on"
 mean a chain whose links may each come from either of the two designs. And they compare numbers by
-value, so 2.1 to 2.10 is no change. Write a software version in quotes.
+value, so to them 2.1 and 2.10 are the same.
 
 **Only tested.**
 
@@ -227,7 +238,8 @@ value, so 2.1 to 2.10 is no change. Write a software version in quotes.
   which version was notified, and which changes correct it. Both are compared in full on random
   devices, for each possible decision, and on a device with long lists. Any character of a text can be
   read back from either.
-- Reading the JSON, including that a misspelled or repeated field is refused.
+- Reading the JSON, including that a misspelled or repeated field is refused, and so are equal numbers
+  that are written with different decimal places.
 - The rows and gaps that are cited for a change, the tables and counts that are given for totals, the
   order of the changes, rulings, withdrawals and tests, and that no function, kind, total, ruling,
   withdrawal or test is listed twice. These are compared with a slow model on random devices, as are

@@ -1,6 +1,7 @@
 // Decides which markets must approve or be told about a change to a medical device.
 //
-// This is all that other projects can import. Make a Dossier from the Records, and call `assess`.
+// This is all that other projects can import. Make a Dossier from JSON or from Records, and call
+// `assess`.
 
 pub module
 

@@ -1,5 +1,6 @@
 // Checks a device's records, and assesses a version in every market.
 
+import json
 import ./coverage { would_list }
 import ./decision { Outcome }
 import ./design { Design, Name }
@@ -10,6 +11,7 @@ import ./records { Market, Mistake, Records }
 import ./reruns { is_relied_on, relied_on }
 import ./review { Review, lists_changes, review, rulings_only_add }
 import ./rulings { Ruling, Rulings }
+import ./spelling
 import ./tables { calls_for }
 
 // Records that have no mistakes.
@@ -27,6 +29,7 @@ pub data Assessment {
   stale_tests: List<StaleTest>,
 }
 
+// Records no longer show how their numbers were written, so for JSON, use `from_json`.
 pub fn Dossier.new(take records: Records) -> Dossier fails BadRecords {
   claim succeeds == (old records).is_sound()
   claim if succeeds { identical(result.records, old records) }
@@ -34,6 +37,14 @@ pub fn Dossier.new(take records: Records) -> Dossier fails BadRecords {
   mistakes = records.mistakes()
   if not mistakes.is_empty() { fail BadRecords { mistakes } }
   Dossier { records }
+}
+
+// Reads the records, and also refuses equal numbers that are written unalike, as 2.1 and 2.10 are.
+pub fn Dossier.from_json(records_json: [u8]) -> Dossier fails json.Error | BadRecords {
+  supplied = json.decode_strict<Records>(records_json)
+  unalike = spelling.mistakes(records_json)
+  if not unalike.is_empty() { fail BadRecords { mistakes: supplied.mistakes() + unalike } }
+  Dossier(supplied)
 }
 
 // Whether this is the market's assessment, made from its own tables and its own approved version.

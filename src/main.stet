@@ -6,7 +6,6 @@ import json
 import system
 import ./dossier { BadRecords, Dossier, UnknownVersion }
 import ./json_report
-import ./records { Records }
 import ./report
 
 const bad_input: u8 = 1
@@ -25,7 +24,7 @@ Options is cli.Cli {
 }
 
 fn check_filings(input: [u8], options: Options) -> Text {
-  assessments = Dossier(json.decode_strict<Records>(input)).assess(options.version)
+  assessments = Dossier.from_json(input).assess(options.version)
   if options.as_json { return json_report.text(assessments, options.version) }
   report.text(assessments, options.version)
 }

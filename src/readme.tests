@@ -8,7 +8,7 @@ import ./helpers { sample }
 import ./report
 
 fn markets_to_hold(records_json: Str, version: Str) -> List<Text> {
-  dossier = Dossier(json.decode_strict<Records>(records_json))
+  dossier = Dossier.from_json(records_json)
   dossier.assess(version).filter_map(assessment => match assessment.review.decision {
     :settled(:seek_approval) | :specialist(_) => assessment.market
     :settled(_) => none
@@ -16,6 +16,12 @@ fn markets_to_hold(records_json: Str, version: Str) -> List<Text> {
 }
 
 expect markets_to_hold(sample, "C") == ["US", "Japan"]
+
+test "only from_json can see how the numbers were written" {
+  padded = sample.replace("1.04", "1.080")
+  expect Dossier.from_json(padded) fails filing_check.BadRecords { mistakes: [_] }
+  expect Dossier(json.decode_strict<Records>(padded)).assess("C").size == 3
+}
 
 test "a caller can build records in code, and name the failures" {
   carton = Part { kind: "label", affects: Set() }

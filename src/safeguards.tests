@@ -227,11 +227,23 @@ test "case 5: equal numbers that are written with different decimal places are r
 
 test "case 5: texts, and whole numbers, may be written in any way" with scenarios {
   quoted = device([meter(version: `"2.1"`), meter(version: `"2.10"`)])
-  whole = device([meter(), meter(wall_mm: "1.00")])
+  whole = device([meter(), meter(version: " 2.1\n ", wall_mm: "1.00")])
   with_tool(() => {
     expect decided(quoted, "B") == ("document", "document")
     expect listed(quoted, "B", "changes", "attribute") == ["version"]
     expect printed(whole, "B") == "EU (A -> B): nothing to file\n"
+  })
+}
+
+test "numbers are compared only within an attribute, and beside any other mistake" with scenarios {
+  apart = device([meter(version: "1.5"), meter(version: "1.5", wall_mm: "1.50")])
+  both = device([meter(), meter(version: "2.9"), meter(version: "2.10")], eu("Z"))
+  with_tool(() => {
+    expect decided(apart, "B") == ("document", "document")
+    expect run_command("- B", input: both) == refusal([
+      `markets.EU: there is no version named "Z"`,
+      `designs.C.parts.lcd: "version" of "lcd" is 2.1 in "A" and 2.10 in "C": write them alike, or in quotes`,
+    ])
   })
 }
 
