@@ -420,6 +420,27 @@ test "a long run of devices matches the model" {
   for seed in 0..2000 { expect_all_as_in_model(random_records(u32(seed))) }
 }
 
+// Whether the ruling applies to a change or a total, when its own version is checked.
+fn has_an_effect(supplied: Records, market: Market, ruling: Ruling) -> Bool {
+  found = differences(supplied.designs[market.approved], supplied.designs[ruling.version])
+  found.any(difference => model_rulings(supplied, market, difference).has(ruling))
+    or model_totals(supplied, market, found).any(reached => reached.rulings.has(ruling))
+}
+
+test "a ruling in force is refused exactly when it would be ignored" (seed: u32) {
+  supplied = random_records(seed)
+  var ignored = List<Text>()
+  for name, market in supplied.markets {
+    for index, ruling in market.rulings {
+      if ruling.from == market.approved and not has_an_effect(supplied, market, ruling) {
+        ignored.push("markets.{name}.rulings[{index}]")
+      }
+    }
+  }
+
+  expect supplied.mistakes().map(mistake => mistake.path) == ignored
+}
+
 test "a maker who goes step by step files at least as much as one who goes at once" (seed: u32) {
   var supplied = random_records(seed)
   supplied.markets["US"].approved = "A"
