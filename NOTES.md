@@ -101,3 +101,4 @@
 - These are mistakes: an unknown version or table, a blank reference, a ruling's outcome other than
   `document`, `notify` or `seek_approval`, a ruling that doesn't name exactly one change or table, and
   a ruling on an attribute that's the same in its two versions, or is in neither.
+- A ruling in force on a table is a mistake if its version reaches no total there, whatever its outcome.

@@ -103,7 +103,8 @@ This market was last told of C while B was approved, and a specialist has ruled 
         "part": "carton", "attribute": "font"}]}
 
 A ruling's `outcome` is `document`, `notify` or `seek_approval`. To rule on a table's totals, give
-`table` in place of `part` and `attribute`.
+`table` in place of `part` and `attribute`. While its `from` is the approved version, such a ruling is
+refused unless its `version` reaches a total of that table.
 
 An entry applies while its `from` is the approved version, and only to the changes that it *covers*:
 those that its own version has too, with the same new value, kinds and affected functions. It covers a
@@ -175,7 +176,7 @@ These are proved of the library, for all records.
   undeclared kind, attribute or function, a version, part or market that doesn't exist, a list as an
   attribute's value, a part with a function's name, or a market's two tables with one name. So is a
   ruling that doesn't name exactly one of the market's tables, or one attribute that differs between
-  its versions.
+  its versions, and a ruling from the approved version on a table whose totals its version doesn't reach.
 - Each market gets one assessment, made from its own tables, approved version, notification and
   rulings.
 - Each changed attribute is listed exactly once per market, with its two values, and no other is. If a

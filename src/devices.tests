@@ -6,6 +6,7 @@ import ./design { Design, Name, Number, Part, Place }
 import ./evidence { CompletedTest }
 import ./notification { Notification }
 import ./records { Market, Records }
+import ./review { review }
 import ./rulings { Ruling, Verdict }
 import ./size { Direction, Limit, SizeRange, Unit }
 import ./tables { Action, Row, Table, Total }
@@ -121,7 +122,8 @@ fn random_rerun(
   if same.is_empty() or rng.below(3) == 0 { rerun } else { CompletedTest { ..rerun, covers: same } }
 }
 
-pub fn random_records(seed: u32) -> Records {
+// These may have rulings on tables whose totals aren't reached.
+pub fn drafted_records(seed: u32) -> Records {
   var rng = random.new(seed)
   designs = random_designs(edit rng)
   var tests =
@@ -160,3 +162,20 @@ pub fn random_records(seed: u32) -> Records {
     markets: by_market,
   }
 }
+
+// Takes out the rulings in force on tables whose totals aren't reached, which are mistakes.
+pub fn without_idle_rulings(take supplied: Records) -> Records {
+  for _, edit market in supplied.markets {
+    approved = supplied.designs[market.approved]
+    market.rulings = market.rulings.filter(ruling => {
+      ruling.table is none
+        or ruling.from != market.approved
+        or review(market.tables, approved, supplied.designs[ruling.version], functions).totals
+          .any(reached => reached.table == ruling.table)
+    })
+  }
+
+  supplied
+}
+
+pub fn random_records(seed: u32) -> Records { without_idle_rulings(drafted_records(seed)) }

@@ -3,7 +3,10 @@
 
 import ./decision { Decision, Filing, Outcome }
 import ./design { Change, Design, Name, Place, Value }
-import ./devices { attributes, functions, kinds, markets, parts, random_records }
+import ./devices {
+  attributes, drafted_records, functions, kinds, markets, parts, random_records,
+  without_idle_rulings,
+}
 import ./dossier { Assessment, Dossier }
 import ./evidence { CompletedTest, StaleTest }
 import ./records { Market, Records }
@@ -428,7 +431,7 @@ fn has_an_effect(supplied: Records, market: Market, ruling: Ruling) -> Bool {
 }
 
 test "a ruling in force is refused exactly when it would be ignored" (seed: u32) {
-  supplied = random_records(seed)
+  supplied = drafted_records(seed)
   var ignored = List<Text>()
   for name, market in supplied.markets {
     for index, ruling in market.rulings {
@@ -444,11 +447,11 @@ test "a ruling in force is refused exactly when it would be ignored" (seed: u32)
 test "a maker who goes step by step files at least as much as one who goes at once" (seed: u32) {
   var supplied = random_records(seed)
   supplied.markets["US"].approved = "A"
-  combined = Dossier(supplied).assess("D")[0].review.decision.least_filing()
+  combined = Dossier(without_idle_rulings(supplied)).assess("D")[0].review.decision.least_filing()
 
   var filed = List<Filing>()
   for step in ["B", "C", "D"] {
-    filing = Dossier(supplied).assess(step)[0].review.decision.least_filing()
+    filing = Dossier(without_idle_rulings(supplied)).assess(step)[0].review.decision.least_filing()
     if filing == :seek_approval { supplied.markets["US"].approved = step }
     filed.push(filing)
   }

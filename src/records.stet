@@ -6,6 +6,7 @@
 import json { Json }
 import ./design { Design, Name, Part, Place, Value }
 import ./evidence { CompletedTest }
+import ./impact { Impact, trace_changes }
 import ./notification { Notification }
 import ./rulings { Ruling }
 import ./tables { Row, Table }
@@ -161,6 +162,7 @@ fn Records.check_market(self, market: Market, path: Str, edit mistakes: Mistakes
   }
 
   @check_rulings(market, path, edit mistakes)
+  @check_ruled_totals(market, path, edit mistakes)
 }
 
 fn Records.check_tables(self, market_tables: [Table], path: Str, edit mistakes: Mistakes) {
@@ -221,6 +223,37 @@ fn Records.check_ruling(
         and before.value(place) == after.value(place) {
       named = "{json.quote(place.attribute)} of {json.quote(place.part)}"
       mistakes.add(path, "{named} is the same in both versions")
+    }
+  }
+}
+
+// A ruling on a table would be ignored if its version reached no total there.
+fn Records.check_ruled_totals(self, market: Market, path: Str, edit mistakes: Mistakes) {
+  claim mistakes.is_empty()
+    == ((old mistakes).is_empty()
+      and every ruling in market.rulings { @has_its_total(ruling, market) })
+
+  approved = @designs.get(market.approved) else return
+  var traced = Map<Name, List<Impact>>()
+  for index, ruling in market.rulings {
+    invariant every version, impacts in traced { @traces_to(approved, version, impacts) }
+    invariant mistakes.is_empty()
+      == ((old mistakes).is_empty()
+        and every done in market.rulings[..index] { @has_its_total(done, market) })
+
+    if ruling.from != market.approved { continue }
+    some(:totals(name)) = ruling.subject() else continue
+    counted = market.tables.first_where(each_table => each_table.name == name) else continue
+    ruled = @designs.get(ruling.version) else continue
+    if not traced.has(ruling.version) {
+      traced[ruling.version] = trace_changes(approved, ruled, @functions.keys())
+    }
+
+    if not counted.has_total_reached_by(traced[ruling.version]) {
+      mistakes.add(
+        "{path}.rulings[{index}]",
+        "version {json.quote(ruling.version)} reaches no total of the table {json.quote(name)}",
+      )
     }
   }
 }
@@ -289,7 +322,27 @@ spec fn Records.is_sound_market(self, market: Market) -> Bool {
     and (if market.notified is some(latest) {
       @designs.has(latest.from) and @designs.has(latest.version)
     })
-    and every ruling in market.rulings { @is_sound_ruling(ruling, market.tables) }
+    and (every ruling in market.rulings { @is_sound_ruling(ruling, market.tables) })
+    and every ruling in market.rulings { @has_its_total(ruling, market) }
+}
+
+spec fn Records.traces_to(self, approved: Design, version: Name, impacts: [Impact]) -> Bool {
+  @designs.get(version) is some(ruled)
+    and trace_changes(approved, ruled, @functions.keys()) returns _
+    and identical(impacts, trace_changes(approved, ruled, @functions.keys()))
+}
+
+// Whether the ruling's version reaches a total, if it's a ruling in force on a table. Names that
+// don't exist are other mistakes.
+spec fn Records.has_its_total(self, ruling: Ruling, market: Market) -> Bool {
+  if ruling.from == market.approved
+      and ruling.subject() is some(:totals(name))
+      and market.tables.first_where(each_table => each_table.name == name) is some(counted)
+      and @designs.get(ruling.from) is some(approved)
+      and @designs.get(ruling.version) is some(ruled) {
+    trace_changes(approved, ruled, @functions.keys()) returns _
+      and counted.has_total_reached_by(trace_changes(approved, ruled, @functions.keys()))
+  }
 }
 
 spec fn Records.is_sound_ruling(self, ruling: Ruling, market_tables: [Table]) -> Bool {

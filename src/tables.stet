@@ -99,6 +99,15 @@ pub fn Table.applies_to(self, impact: Impact) -> Bool {
   @rows.any(row => row.applies_to(impact))
 }
 
+pub fn Table.has_total_reached_by(self, impacts: [Impact]) -> Bool {
+  claim result == any total in @totals {
+    impacts.count(impact => @applies_to(impact)) >= total.at_least
+  }
+
+  changes = impacts.count(impact => @applies_to(impact))
+  @totals.any(total => changes >= total.at_least)
+}
+
 fn Table.reasons(self, impact: Impact) -> List<Reason> {
   claim every outcome: Outcome {
     gives(result, outcome) == any row in @rows { says(row, impact, outcome) }

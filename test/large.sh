@@ -56,7 +56,8 @@ expect_lines 80000 '"attribute": "a0"'
 expect_lines 8000 '"changed_parts": '
 
 # The four markets that approved v3 were told of v4, and the four that approved v2 were told of v3.
-# Each of the eight has a ruling on every change that it was told of, and one on its table.
+# Each of the eight has a ruling on every change that it was told of, and one on its table, which
+# gains a total for that.
 awk '/"approved": "v[23]"/ {
   match($0, /"approved": "v/)
   from = substr($0, RSTART + RLENGTH, 1)
@@ -68,6 +69,7 @@ awk '/"approved": "v[23]"/ {
   }
   printf "{%s, \"reference\": \"SR\", \"outcome\": \"notify\", \"table\": \"T\"}], ", entry
   $0 = substr($0, RSTART)
+  sub(/"rows":/, "\"totals\": [{\"at_least\": 5000, \"outcome\": \"document\"}], &")
 }
 { print }' large.json > recorded.json
 
@@ -77,7 +79,9 @@ expect_lines 4 '^  Due now, after notifying v4: nothing to file$'
 expect_lines 4 '^  Due now, after notifying v3: ask a specialist, and at least notify$'
 expect_lines 20000 '^    ruling SR-[0-9]*: notify$'
 expect_lines 20000 '^    ruling SR-[0-9]* (notify) has lapsed: ask a specialist$'
-expect_lines 20000 '^    already notified$'
+expect_lines 4 '^    ruling SR: notify$'
+expect_lines 4 '^    ruling SR (notify) has lapsed: ask a specialist$'
+expect_lines 20004 '^    already notified$'
 expect_lines 20000 '^    corrects the notification$'
 
 "$PROGRAM" recorded.json v2 --json > report
