@@ -25,16 +25,21 @@ fn maybe<T: Copy + Owned>(edit rng: Rng, choices: [T]) -> T? {
   if rng.below(3) == 0 { pick(edit rng, choices) } else { none }
 }
 
+fn rename(edit version: Design, from: Name, to: Name) {
+  if version.parts.swap_remove(from) is some(part) { version.parts[to] = part }
+}
+
 fn random_edit(edit rng: Rng, edit version: Design) {
   name = pick(edit rng, parts)
   edit part = version.parts.get_or_insert(name, Part { kind: "hardware", affects: Set() })
-  match rng.below(12) {
+  match rng.below(13) {
     0 => part.kind = pick(edit rng, kinds)
     1 => part.attributes.swap_remove(pick(edit rng, attributes))
     2 => part.attributes["material"] = :text(pick(edit rng, ["ABS", "PC"]))
     3 => part.affects.clear()
     4..=6 => part.affects.add(pick(edit rng, parts + functions))
     7 => version.parts.swap_remove(name)
+    8 => rename(edit version, name, parts.first_where(other => not version.parts.has(other)) else name)
     else => part.attributes["width"] = :number(Number(pick(edit rng, [-10, 0, 9, 10, 11, 12, 15])))
   }
 }

@@ -508,6 +508,42 @@ proof fn some_evidence_is_relied_on(
   }
 }
 
+// A part was tested, and has another name in each later run's version that lacks it. If none of those
+// runs covers either name, the outdated run stays listed.
+pub proof fn rerun_never_hides_a_renamed_part(
+  dossier: Dossier,
+  version: Name,
+  position: Int,
+  old_name: Name,
+  new_name: Name,
+  kind: Name,
+) {
+  spec supplied = dossier.records
+
+  require supplied.designs.has(version), 0 <= position < supplied.tests.size
+
+  spec run = supplied.tests[position]
+  spec tested = supplied.designs[run.version]
+
+  require run.covers.has(old_name), is_outdated(run, tested, supplied.designs[version])
+  require has_kind(tested, old_name, kind), not tested.parts.has(new_name)
+  require every later in position + 1..supplied.tests.size {
+    rerun = supplied.tests[later]
+    if rerun.name == run.name {
+      not rerun.covers.has(old_name)
+        and not rerun.covers.has(new_name)
+        and (supplied.designs[rerun.version].parts.has(old_name)
+          or has_kind(supplied.designs[rerun.version], new_name, kind))
+    }
+  }
+
+  claim if dossier.assess(version) returns assessments {
+    every assessment in assessments {
+      if run.is_used_in(assessment.market) { lists(assessment, position) }
+    }
+  }
+}
+
 // So where no two tests share a name, every outdated test is listed in each market that it's for.
 pub proof fn latest_run_is_never_left_out(dossier: Dossier, version: Name, position: Int) {
   spec supplied = dossier.records

@@ -303,9 +303,11 @@ fn is_for(completed: CompletedTest, market: Name) -> Bool {
   (completed.markets else [market]).has(market)
 }
 
-// Crosses off what each rerun covers, and the parts that are gone, and sees if anything is left.
+// Crosses off what each rerun covers, and the parts that are gone and can't have been renamed to
+// one that it leaves out, and sees if anything is left.
 fn is_replaced(supplied: Records, position: Int, market: Name, proposed: Design) -> Bool {
   run = supplied.tests[position]
+  tested = supplied.designs[run.version]
   var left: List<Name> = run.covers
   for rerun in supplied.tests[position + 1..] {
     if rerun.name != run.name or not is_for(rerun, market) { continue }
@@ -314,7 +316,11 @@ fn is_replaced(supplied: Records, position: Int, market: Name, proposed: Design)
         version => not version.parts.has(part)
       )
     )
-    left.retain(target => not rerun.covers.has(target) and not gone.has(target))
+    untested_kinds = parts
+      .filter(part => not tested.parts.has(part) and not rerun.covers.has(part))
+      .filter_map(part => look_up(supplied.designs[rerun.version], part, "kind"))
+    excused = gone.filter(part => untested_kinds.all(kind => look_up(tested, part, "kind") != kind))
+    left.retain(target => not rerun.covers.has(target) and not excused.has(target))
   }
 
   left.is_empty()
