@@ -2,11 +2,10 @@
 
 ## Open questions about the spec
 
-- **Does a later test with the same name replace a run that it only partly repeats?** The ticket on
-  reruns doesn't mention `markets` or `covers`. Going by the name alone, a rerun for the EU would hide
-  the US's outdated run, and a rerun of half a study would hide that the other half is outdated. That
-  breaks rule 7, so such a run stays listed, as "Reruns" below says. If a study may be narrowed for
-  good, the records need a way to say so.
+- **May several reruns share the new parts that could be a renamed one?** The ticket says that a rerun
+  may leave out a part that's gone only if "it covers" every such part. That's taken to mean one rerun
+  by itself. So if `battery` becomes `cell` and `spare`, and each has a rerun of its own, the old run
+  stays listed until one rerun covers both.
 
 ## Rules that must always hold
 
@@ -71,9 +70,11 @@
 - A run's reruns are the tests that come later in `tests` and have exactly its name, whichever versions
   they ran on. In each market, only those that the market relies on count.
 - A run is replaced once its reruns, between them, cover every function and part that it covers, by
-  name. Until then it's judged and listed whole, as if it had no rerun.
-- They needn't cover a part that's in neither a rerun's version nor the proposed one. Otherwise a run
-  that covers a removed or renamed part could never be replaced.
+  name. Until then it's judged and listed whole, as if it had no rerun, even if the study was narrowed
+  on purpose.
+- They needn't cover a part that's in neither a rerun's version nor the proposed one, if that rerun
+  covers every part of its version that the old run's version lacks, and that's of the kind that the
+  gone part had there. It has to name them: covering a function that they affect isn't enough.
 - A replaced run stays out even if it still applies and its rerun doesn't. It's still checked for
   mistakes.
 - Tests are listed in the order of their versions in `designs`, and then in their order in `tests`.

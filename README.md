@@ -90,8 +90,14 @@ that's due.
 If an old run is still listed, compare its `markets` and `covers` with the rerun's.
 
 - A rerun replaces a run only in the markets that rely on the rerun.
-- It has to cover every function and part that the old run does, alone or with other reruns. It can
-  leave out a part that's in neither its own version nor the proposed one.
+- It has to cover every function and part that the old run does, alone or with other reruns.
+- It can leave out a part that's in neither its own version nor the proposed one, but only if it covers,
+  by name, every *new* part of the kind that the gone part had. A new part is one that the rerun's
+  version has, and the old run's version lacks.
+
+That's because the records can't tell a renaming from a removal. So an unrelated new part of that kind
+has to be covered too. And a renaming still passes for a removal if the part also changes its kind,
+takes a name that the old run's version already had, or only comes back after the rerun's version.
 
 ## Notifications and rulings
 
@@ -221,8 +227,9 @@ These are proved of the library, for all records.
   something that it depends on has changed. It's blamed on just the changed parts that lead to what it
   covers. The last test of each name is never replaced, so none is if no two share a name.
 - Reruns never hide that a function lacks evidence: if a study has covered it for a market, one of the
-  runs that did so either still applies or is listed. The same goes for a part, but only while it keeps
-  its name. Nothing checks that a rerun covers a renamed part.
+  runs that did so either still applies or is listed. The same goes for a part that keeps its name.
+- If a covered part has a new name and the same kind in its reruns' versions, and none of them covers
+  either name, the outdated run stays listed.
 - The tests, and so reruns, alter no decision and nothing that's due.
 
 Of the command, it's proved that it exits with 0 only after it has written all of the report that it

@@ -39,7 +39,11 @@ fn random_edit(edit rng: Rng, edit version: Design) {
     3 => part.affects.clear()
     4..=6 => part.affects.add(pick(edit rng, parts + functions))
     7 => version.parts.swap_remove(name)
-    8 => rename(edit version, name, parts.first_where(other => not version.parts.has(other)) else name)
+    8 => rename(
+      edit version,
+      name,
+      parts.first_where(other => not version.parts.has(other)) else name,
+    )
     else => part.attributes["width"] = :number(Number(pick(edit rng, [-10, 0, 9, 10, 11, 12, 15])))
   }
 }

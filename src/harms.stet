@@ -493,6 +493,7 @@ proof fn some_evidence_is_relied_on(
   market: Name,
   target: Name,
 ) {
+  require every run in supplied.tests { supplied.designs.has(run.version) }
   require 0 <= position < supplied.tests.size
   require supplied.tests[position].is_used_in(market), supplied.tests[position].covers.has(target)
   require supplied.functions.has(target) or proposed.parts.has(target)
@@ -508,8 +509,8 @@ proof fn some_evidence_is_relied_on(
   }
 }
 
-// A part was tested, and has another name in each later run's version that lacks it. If none of those
-// runs covers either name, the outdated run stays listed.
+// A part was tested, and has another name in each later run's version that lacks it. If none of
+// those runs covers either name, the outdated run stays listed.
 pub proof fn rerun_never_hides_a_renamed_part(
   dossier: Dossier,
   version: Name,
