@@ -428,6 +428,35 @@ pub proof fn outdated_notification_is_never_left_standing(
   prove found.due.honors(:notify)
 }
 
+// Nor in a value that it had to be told of because of a total.
+pub proof fn outdated_total_is_never_left_standing(
+  market_tables: [Table],
+  approved: Design,
+  told: Design,
+  proposed: Design,
+  functions: [Name],
+  in_force: Rulings,
+  place: Place,
+  counted: Table,
+  row: Row,
+) {
+  require any each_table in market_tables { identical(each_table, counted) }
+  require is_required_by(row, [counted], place, approved, told, functions)
+  require proposed.value(place) != told.value(place)
+  require review_after_notifying(
+    told, market_tables, approved, proposed, functions, in_force,
+  ) returns _
+  require any reached in review(market_tables, approved, told, functions, in_force).totals {
+    reached.table == counted.name
+      and (does_at_least(reached.decision, :notify) or reached.decision is :specialist(_))
+  }
+
+  claim does_at_least(
+    review_after_notifying(told, market_tables, approved, proposed, functions, in_force).due,
+    :notify,
+  )
+}
+
 // This compares whole parts, so it would notice an attribute that a lookup had overlooked.
 pub proof fn changed_part_is_never_passed_over(
   market: Market,

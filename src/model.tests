@@ -261,8 +261,13 @@ fn model_due(
 fn model_corrections(supplied: Records, market: Market, proposed: Design) -> List<Difference> {
   told = market.notified else return []
   if told.from != market.approved { return [] }
-  differences(supplied.designs[told.from], supplied.designs[told.version]).filter(found => {
-    model_decision(supplied, market, found) != :settled(:document)
+  as_told = differences(supplied.designs[told.from], supplied.designs[told.version])
+  in_totals = model_totals(supplied, market, as_told)
+    .filter(reached => reached.decision != :settled(:document))
+    .flat_map(reached => market.tables.filter(counted => counted.name == reached.table))
+    .flat_map(counted => counted_by(counted, as_told))
+  as_told.filter(found => {
+    (model_decision(supplied, market, found) != :settled(:document) or in_totals.has(found))
       and look_up(proposed, found.part, found.attribute) != found.after
   })
 }
