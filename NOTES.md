@@ -30,6 +30,7 @@
 14. A rerun never alters a decision, or what's due.
 15. Where no two tests share a name, none is replaced.
 16. A lapsed ruling always sends its change or total to a specialist, and never lowers a filing.
+17. While an approval stands, a required notification is never left out of date with nothing due.
 
 ## Other rules
 
@@ -94,7 +95,8 @@
   any other, its decision is due.
 - If the notified version, with rulings, gives a change anything but "document internally", and the
   proposed design has another value there, at least "notify" is due. If that's the approved value,
-  the attribute is listed as withdrawn. Only the change's own decision counts, and not a total's.
+  the attribute is listed as withdrawn. So too if it counts the change in a reached total whose decision
+  isn't "document internally", even if the total would still be reached without that change.
 - A market may be notified of its approved version, which records that everything was withdrawn.
 - A ruling also settles a change whose size couldn't be measured. That row's outcome isn't a filing
   that the change already required, so only the ruling and the other rows count.

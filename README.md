@@ -119,8 +119,9 @@ total if it covers every change that the total counts.
 - A ruling takes the place of "ask a specialist". It can raise the filing, and never lowers it.
 - A notification alters no decision. But what it covers is no longer due, if the decision on that is
   to document or notify.
-- If the market was told of a change that needed more than documenting, and the value is now another,
-  at least "notify" is due. If it's back at the approved value, it's listed as withdrawn.
+- If the market was told of a change that needed more than documenting, by itself or in a total that
+  counted it, and the value is now another, at least "notify" is due. If it's back at the approved
+  value, it's listed as withdrawn.
 
 With those entries, the sample's report on C says:
 
@@ -217,8 +218,8 @@ These are proved of the library, for all records.
 - A change or total has nothing due only if the market's notification covers it, and its decision is to
   document or notify. For any other, at least its decision is due.
 - A change is marked as a correction, or listed as withdrawn, exactly when the market was told of
-  another value that needed more than documenting by itself, not counting totals. At least "notify" is
-  then due.
+  another value that needed more than documenting, by itself or in a total that counted it. At least
+  "notify" is then due.
 - What's due in a market is the strictest of what's due for its changes, totals and withdrawals.
 
 **Tests and reruns**

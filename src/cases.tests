@@ -182,8 +182,10 @@ test "case 5: a total is due unless the notification covers every change" with s
   with_tool(() => {
     expect answer(input, "B") == ("notify", "nothing")
     expect answer(input, "C") == ("notify", "notify")
-    expect listed(input, "C", "changes", "due") == ["nothing", "document"]
+    expect listed(input, "C", "changes", "due") == ["nothing", "notify"]
     expect listed(input, "C", "totals", "due") == ["notify"]
+    expect run_command("- C", input: input).stdout
+      .contains("    Changes, row 3: document internally\n    corrects the notification\n")
   })
 }
 

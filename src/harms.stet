@@ -455,6 +455,12 @@ pub proof fn outdated_total_is_never_left_standing(
     review_after_notifying(told, market_tables, approved, proposed, functions, in_force).due,
     :notify,
   )
+
+  found = review_after_notifying(told, market_tables, approved, proposed, functions, in_force)
+  as_told = review(market_tables, approved, told, functions, in_force)
+  change_has_a_finding(as_told.findings, approved, told, functions, place)
+  row_is_counted(row, counted, as_told.findings, approved, told, functions, place)
+  prove found.due.honors(:notify)
 }
 
 // This compares whole parts, so it would notice an attribute that a lookup had overlooked.

@@ -16,22 +16,32 @@ fn still_due(decided: Decision, is_covered: Bool) -> Decision {
 }
 
 // Returns what the market has to be told is no longer so, from the told value to the proposed one.
-fn corrections(told: [Finding], proposed: Design) -> List<Change> {
+fn corrections(told: Review, market_tables: [Table], proposed: Design) -> List<Change> {
   claim every change in result {
-    any finding in told { is_corrected_by(change, finding, proposed) }
+    any finding in told.findings {
+      had_to_be_told(finding, told, market_tables) and is_corrected_by(change, finding, proposed)
+    }
   }
 
-  claim every finding in told {
-    if needs_correcting(finding, proposed) {
+  claim every finding in told.findings {
+    if needs_correcting(finding, told, market_tables, proposed) {
       any change in result { is_corrected_by(change, finding, proposed) }
     }
   }
 
+  with_filed_totals = market_tables.filter(
+    counted => told.totals.any(
+      reached => reached.table == counted.name and reached.decision != :settled(:document)
+    )
+  )
+
   var found = List<Change>()
-  for finding in told {
+  for finding in told.findings {
     change = finding.impact.change
     value = proposed.value(change.place)
-    if finding.decision != :settled(:document) and value != change.after {
+    if value == change.after { continue }
+    if finding.decision != :settled(:document)
+        or with_filed_totals.any(counted => counted.applies_to(finding.impact)) {
       found.push(Change { place: change.place, before: change.after, after: value })
     }
   }
@@ -123,19 +133,21 @@ pub fn review_after_notifying(
 
   claim every finding in result.findings {
     finding.is_correction == any earlier in as_told.findings {
-      needs_correcting(earlier, proposed)
+      needs_correcting(earlier, as_told, market_tables, proposed)
         and earlier.impact.change.place == finding.impact.change.place
     }
   }
 
   claim every change in result.withdrawn {
-    change.after == approved.value(change.place)
-      and any earlier in as_told.findings { is_corrected_by(change, earlier, proposed) }
+    change.after == approved.value(change.place) and any earlier in as_told.findings {
+      had_to_be_told(earlier, as_told, market_tables) and is_corrected_by(change, earlier, proposed)
+    }
   }
 
   claim every earlier in as_told.findings {
     place = earlier.impact.change.place
-    if needs_correcting(earlier, proposed) and proposed.value(place) == approved.value(place) {
+    if needs_correcting(earlier, as_told, market_tables, proposed)
+        and proposed.value(place) == approved.value(place) {
       any change in result.withdrawn { is_corrected_by(change, earlier, proposed) }
     }
   }
@@ -167,7 +179,7 @@ pub fn review_after_notifying(
   }
 
   claim every earlier in as_told.findings {
-    if needs_correcting(earlier, proposed) { result.due.honors(:notify) }
+    if needs_correcting(earlier, as_told, market_tables, proposed) { result.due.honors(:notify) }
   } by {
     change_has_a_finding(
       result.findings, approved, proposed, functions, earlier.impact.change.place,
@@ -179,8 +191,11 @@ pub fn review_after_notifying(
 
   found = review(market_tables, approved, proposed, functions, in_force)
   told = Coverage(approved, notified, functions)
-  to_correct =
-    corrections(review(market_tables, approved, notified, functions, in_force).findings, proposed)
+  to_correct = corrections(
+    review(market_tables, approved, notified, functions, in_force),
+    market_tables,
+    proposed,
+  )
 
   corrected = Set.of(to_correct.map(change => change.place))
   findings = found.findings.map(finding => with_due(finding, told, corrected))
@@ -212,13 +227,27 @@ spec fn differs_only_in_due(finding: Finding, other: Finding) -> Bool {
   identical(finding, Finding { ..other, due: finding.due, is_correction: finding.is_correction })
 }
 
-spec fn needs_correcting(told: Finding, proposed: Design) -> Bool {
-  told.decision is not :settled(:document)
+// Whether the change needed more than documenting, by itself or in a total that counts it.
+spec fn had_to_be_told(told: Finding, as_told: Review, market_tables: [Table]) -> Bool {
+  told.decision is not :settled(:document) or any counted in market_tables {
+    counted.applies_to(told.impact) and any reached in as_told.totals {
+      reached.table == counted.name and reached.decision is not :settled(:document)
+    }
+  }
+}
+
+spec fn needs_correcting(
+  told: Finding,
+  as_told: Review,
+  market_tables: [Table],
+  proposed: Design,
+) -> Bool {
+  had_to_be_told(told, as_told, market_tables)
     and proposed.value(told.impact.change.place) != told.impact.change.after
 }
 
 spec fn is_corrected_by(change: Change, told: Finding, proposed: Design) -> Bool {
-  needs_correcting(told, proposed)
+  proposed.value(told.impact.change.place) != told.impact.change.after
     and change.place == told.impact.change.place
     and identical(change.before, told.impact.change.after)
     and identical(change.after, proposed.value(change.place))
