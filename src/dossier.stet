@@ -130,7 +130,8 @@ fn Dossier.assess_market(self, name: Name, proposed: Design, stale: [StaleTest])
   }
 }
 
-// Reviews the proposed design with those of the market's own entries that are in force.
+// Reviews the proposed design with the market's own rulings, and its notification if that's in
+// force.
 pub fn review_market(
   market: Market,
   designs: Map<Name, Design>,
@@ -210,14 +211,21 @@ pub fn review_market(
   claim if result.decision is :specialist(_) { result.due is :specialist(_) }
 
   approved = designs[market.approved]
-  in_force = Rulings(market.rulings, market.approved, designs, functions)
+  market_rulings = Rulings(market.rulings, market.approved, designs, functions)
   found = if market.notified_version() is some(version) {
-    review_after_notifying(designs[version], market.tables, approved, proposed, functions, in_force)
+    review_after_notifying(
+      designs[version],
+      market.tables,
+      approved,
+      proposed,
+      functions,
+      market_rulings,
+    )
   } else {
-    review(market.tables, approved, proposed, functions, in_force)
+    review(market.tables, approved, proposed, functions, market_rulings)
   }
 
-  prove every finding in found.findings { finding.follows(market.tables, in_force) }
+  prove every finding in found.findings { finding.follows(market.tables, market_rulings) }
 
   found
 }

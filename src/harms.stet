@@ -402,22 +402,22 @@ pub proof fn outdated_notification_is_never_left_standing(
   told: Design,
   proposed: Design,
   functions: [Name],
-  in_force: Rulings,
+  market_rulings: Rulings,
   place: Place,
   row: Row,
 ) {
   require is_required_by(row, market_tables, place, approved, told, functions)
   require row.outcome is :notify | :seek_approval, proposed.value(place) != told.value(place)
   require review_after_notifying(
-    told, market_tables, approved, proposed, functions, in_force,
+    told, market_tables, approved, proposed, functions, market_rulings,
   ) returns _
   claim does_at_least(
-    review_after_notifying(told, market_tables, approved, proposed, functions, in_force).due,
+    review_after_notifying(told, market_tables, approved, proposed, functions, market_rulings).due,
     :notify,
   )
 
-  found = review_after_notifying(told, market_tables, approved, proposed, functions, in_force)
-  as_told = review(market_tables, approved, told, functions, in_force)
+  found = review_after_notifying(told, market_tables, approved, proposed, functions, market_rulings)
+  as_told = review(market_tables, approved, told, functions, market_rulings)
   change_has_a_finding(as_told.findings, approved, told, functions, place)
   prove every finding in as_told.findings {
     if finding.impact.change.place == place { finding.decision.honors(row.outcome) }
@@ -435,7 +435,7 @@ pub proof fn outdated_total_is_never_left_standing(
   told: Design,
   proposed: Design,
   functions: [Name],
-  in_force: Rulings,
+  market_rulings: Rulings,
   place: Place,
   counted: Table,
   row: Row,
@@ -444,20 +444,20 @@ pub proof fn outdated_total_is_never_left_standing(
   require is_required_by(row, [counted], place, approved, told, functions)
   require proposed.value(place) != told.value(place)
   require review_after_notifying(
-    told, market_tables, approved, proposed, functions, in_force,
+    told, market_tables, approved, proposed, functions, market_rulings,
   ) returns _
-  require any reached in review(market_tables, approved, told, functions, in_force).totals {
+  require any reached in review(market_tables, approved, told, functions, market_rulings).totals {
     reached.table == counted.name
       and (does_at_least(reached.decision, :notify) or reached.decision is :specialist(_))
   }
 
   claim does_at_least(
-    review_after_notifying(told, market_tables, approved, proposed, functions, in_force).due,
+    review_after_notifying(told, market_tables, approved, proposed, functions, market_rulings).due,
     :notify,
   )
 
-  found = review_after_notifying(told, market_tables, approved, proposed, functions, in_force)
-  as_told = review(market_tables, approved, told, functions, in_force)
+  found = review_after_notifying(told, market_tables, approved, proposed, functions, market_rulings)
+  as_told = review(market_tables, approved, told, functions, market_rulings)
   change_has_a_finding(as_told.findings, approved, told, functions, place)
   row_is_counted(row, counted, as_told.findings, approved, told, functions, place)
   prove found.due.honors(:notify)

@@ -101,13 +101,13 @@ pub fn review_after_notifying(
   approved: Design,
   proposed: Design,
   functions: [Name],
-  in_force: Rulings,
+  market_rulings: Rulings,
 ) -> Review {
-  spec untold = review(market_tables, approved, proposed, functions, in_force)
-  spec as_told = review(market_tables, approved, notified, functions, in_force)
+  spec untold = review(market_tables, approved, proposed, functions, market_rulings)
+  spec as_told = review(market_tables, approved, notified, functions, market_rulings)
 
-  claim review(market_tables, approved, proposed, functions, in_force) returns _
-  claim review(market_tables, approved, notified, functions, in_force) returns _
+  claim review(market_tables, approved, proposed, functions, market_rulings) returns _
+  claim review(market_tables, approved, notified, functions, market_rulings) returns _
 
   // A notification alters no decision.
   claim result.decision == untold.decision
@@ -162,7 +162,7 @@ pub fn review_after_notifying(
     )
   }
 
-  claim every finding in result.findings { finding.follows(market_tables, in_force) }
+  claim every finding in result.findings { finding.follows(market_tables, market_rulings) }
   claim every finding in result.findings {
     every outcome: Outcome {
       if finding.decision.honors(outcome) { result.decision.honors(outcome) }
@@ -189,10 +189,10 @@ pub fn review_after_notifying(
   claim if result.decision.asks_for(:seek_approval) { result.due.honors(:seek_approval) }
   claim if result.decision.asks_for(:specialist) { result.due.honors(:specialist) }
 
-  found = review(market_tables, approved, proposed, functions, in_force)
+  found = review(market_tables, approved, proposed, functions, market_rulings)
   told = Coverage(approved, notified, functions)
   to_correct = corrections(
-    review(market_tables, approved, notified, functions, in_force),
+    review(market_tables, approved, notified, functions, market_rulings),
     market_tables,
     proposed,
   )

@@ -41,13 +41,13 @@ pub data Review {
 
 // Whether the finding has just the rulings that apply or have lapsed, and its decision does all
 // that they and the tables call for, and asks for nothing else.
-internal spec fn Finding.follows(self, market_tables: [Table], in_force: Rulings) -> Bool {
+internal spec fn Finding.follows(self, market_tables: [Table], market_rulings: Rulings) -> Bool {
   (every ruling: Ruling {
-    @rulings.has(ruling) == in_force.applies_to_change(ruling, @impact)
+    @rulings.has(ruling) == market_rulings.applies_to_change(ruling, @impact)
   })
     and (every ruling: Ruling {
       @lapsed_rulings.has(ruling)
-        == (in_force.is_outstanding(ruling, :change(@impact.change.place), @impact.change)
+        == (market_rulings.is_outstanding(ruling, :change(@impact.change.place), @impact.change)
           and has_lapsed(ruling, @decision, @rulings))
     })
     and every outcome: Outcome {
@@ -61,15 +61,15 @@ internal spec fn Finding.follows(self, market_tables: [Table], in_force: Rulings
     }
 }
 
-fn judge(market_tables: [Table], take impact: Impact, in_force: Rulings) -> Finding {
+fn judge(market_tables: [Table], take impact: Impact, market_rulings: Rulings) -> Finding {
   claim identical(result.impact, old impact)
-  claim result.follows(market_tables, in_force)
+  claim result.follows(market_tables, market_rulings)
   claim result.decision != :settled(:nothing)
   claim result.due == result.decision and not result.is_correction
 
   reasons = classify(market_tables, impact)
-  applied = in_force.on_change(impact)
-  outstanding = in_force.outstanding_on_change(impact.change)
+  applied = market_rulings.on_change(impact)
+  outstanding = market_rulings.outstanding_on_change(impact.change)
   decided = decide(reasons.map(reason => reason.outcome()), applied, outstanding)
   Finding {
     impact,
@@ -86,16 +86,21 @@ pub spec fn reaches(total: Total, counted: Table, findings: [Finding]) -> Bool {
 }
 
 // Whether this is a total of the table that the findings reach, decided as a finding is.
-spec fn ReachedTotal.follows(self, counted: Table, findings: [Finding], in_force: Rulings) -> Bool {
+spec fn ReachedTotal.follows(
+  self,
+  counted: Table,
+  findings: [Finding],
+  market_rulings: Rulings,
+) -> Bool {
   @table == counted.name
     and counted.totals.has(@total)
     and reaches(@total, counted, findings)
     and (every ruling: Ruling {
-      @rulings.has(ruling) == in_force.applies_to_totals(ruling, counted, findings)
+      @rulings.has(ruling) == market_rulings.applies_to_totals(ruling, counted, findings)
     })
     and (every ruling: Ruling {
       @lapsed_rulings.has(ruling)
-        == (in_force.is_outstanding_on_totals(ruling, counted, findings)
+        == (market_rulings.is_outstanding_on_totals(ruling, counted, findings)
           and has_lapsed(ruling, @decision, @rulings))
     })
     and every outcome: Outcome {
@@ -103,9 +108,13 @@ spec fn ReachedTotal.follows(self, counted: Table, findings: [Finding], in_force
     }
 }
 
-fn reached_totals(counted: Table, findings: [Finding], in_force: Rulings) -> List<ReachedTotal> {
+fn reached_totals(
+  counted: Table,
+  findings: [Finding],
+  market_rulings: Rulings,
+) -> List<ReachedTotal> {
   claim every reached in result {
-    reached.follows(counted, findings, in_force) and reached.due == reached.decision
+    reached.follows(counted, findings, market_rulings) and reached.due == reached.decision
   }
 
   claim every total in counted.totals {
@@ -115,8 +124,8 @@ fn reached_totals(counted: Table, findings: [Finding], in_force: Rulings) -> Lis
   }
 
   changes = findings.count(finding => counted.applies_to(finding.impact))
-  applied = in_force.on_totals(counted, findings)
-  outstanding = in_force.outstanding_on_totals(counted, findings)
+  applied = market_rulings.on_totals(counted, findings)
+  outstanding = market_rulings.outstanding_on_totals(counted, findings)
   counted.totals.filter(total => changes >= total.at_least).map(total => {
     decided = decide([total.outcome], applied, outstanding)
     ReachedTotal {
@@ -148,16 +157,16 @@ pub spec fn impacts_of(findings: [Finding]) -> [Impact] { findings.map(finding =
 
 // Whether each change and each total that's reached is decided by the tables and rulings, and the
 // market's decision does all that they ask and nothing else.
-pub spec fn is_decided(found: Review, market_tables: [Table], in_force: Rulings) -> Bool {
-  (every finding in found.findings { finding.follows(market_tables, in_force) })
+pub spec fn is_decided(found: Review, market_tables: [Table], market_rulings: Rulings) -> Bool {
+  (every finding in found.findings { finding.follows(market_tables, market_rulings) })
     and (every reached in found.totals {
-      any counted in market_tables { reached.follows(counted, found.findings, in_force) }
+      any counted in market_tables { reached.follows(counted, found.findings, market_rulings) }
     })
     and (every counted in market_tables {
       every total in counted.totals {
         if reaches(total, counted, found.findings) {
           any reached in found.totals {
-            reached.total == total and reached.follows(counted, found.findings, in_force)
+            reached.total == total and reached.follows(counted, found.findings, market_rulings)
           }
         }
       }
@@ -181,12 +190,12 @@ pub fn review(
   approved: Design,
   proposed: Design,
   functions: [Name],
-  in_force: Rulings = Rulings.empty(),
+  market_rulings: Rulings = Rulings.empty(),
 ) -> Review {
   claim lists_changes(result.findings, approved, proposed, functions)
   claim trace_changes(approved, proposed, functions) returns _
     and identical(impacts_of(result.findings), trace_changes(approved, proposed, functions))
-  claim is_decided(result, market_tables, in_force)
+  claim is_decided(result, market_tables, market_rulings)
 
   // With no notification, every decision is due.
   claim result.due == result.decision and result.withdrawn.is_empty()
@@ -200,8 +209,8 @@ pub fn review(
   claim (result.decision == :settled(:nothing)) == result.findings.is_empty()
 
   findings = trace_changes(approved, proposed, functions)
-    .map(impact => judge(market_tables, impact, in_force))
-  totals = market_tables.flat_map(counted => reached_totals(counted, findings, in_force))
+    .map(impact => judge(market_tables, impact, market_rulings))
+  totals = market_tables.flat_map(counted => reached_totals(counted, findings, market_rulings))
   decided =
     combine(findings.map(finding => finding.decision) + totals.map(reached => reached.decision))
   Review { decision: decided, due: decided, findings, totals }
@@ -232,8 +241,8 @@ pub proof fn rulings_only_add(
   }
 }
 
-proof fn nothing_is_ruled(found: Review, market_tables: [Table], in_force: Rulings) {
-  require is_decided(found, market_tables, in_force), in_force.is_empty()
+proof fn nothing_is_ruled(found: Review, market_tables: [Table], market_rulings: Rulings) {
+  require is_decided(found, market_tables, market_rulings), market_rulings.is_empty()
   claim every finding in found.findings { finding.rulings.size == 0 } by {
     prove if finding.rulings.size > 0 { finding.rulings.has(finding.rulings[0]) }
   }
