@@ -179,11 +179,12 @@ These are proved of the library, for all records.
 
 **Records and changes**
 
-- Once they've been read, records are refused exactly when they have a mistake, in any design, test or market. A mistake is an
-  undeclared kind, attribute or function, a version, part or market that doesn't exist, a list as an
-  attribute's value, a part with a function's name, or a market's two tables with one name. So is a
-  ruling that doesn't name exactly one of the market's tables, or one attribute that differs between
-  its versions, and a ruling from the approved version on a table whose totals its version doesn't reach.
+- Once they've been read, records are refused exactly when they have a mistake, in any design, test or
+  market. A mistake is an undeclared kind, attribute or function, a version, part or market that doesn't
+  exist, a list as an attribute's value, a part with a function's name, or a market's two tables with
+  one name. So is a ruling that doesn't name exactly one of the market's tables, or one attribute that
+  differs between its versions. And so is a ruling on a table, from the approved version, if its own
+  version reaches no total of that table.
 - Each market gets one assessment, made from its own tables, approved version, notification and
   rulings.
 - Each changed attribute is listed exactly once per market, with its two values, and no other is. If a
@@ -206,11 +207,13 @@ These are proved of the library, for all records.
   a specialist" in place of its own outcome. So a ruling can then settle the change for less.
 - A ruling applies to a change or total exactly when its `from` is the approved version, and it names
   and covers that change or total.
-- A ruling has lapsed exactly when the three conditions above hold. Its change or total then goes to a
-  specialist, with its filing unaltered, and a specialist is due whatever the market was told.
+- A ruling of `notify` or `seek_approval` has lapsed exactly when the three conditions above hold, and
+  no other ever has. Its change or total then goes to a specialist, with its filing unaltered, and a
+  specialist is due whatever the market was told.
 - A specialist's filing never just vanishes. While the attribute that was ruled on is changed, and its
   approved value is the one that the ruling started from, the market gets that filing or goes to a
-  specialist, unless a ruling applies to the new change. So too for a total that's still reached.
+  specialist, unless a ruling applies to the new change. So too for a total, while it's reached and
+  counts such an attribute.
 
 **What's due**
 
@@ -229,8 +232,8 @@ These are proved of the library, for all records.
   covers. The last test of each name is never replaced, so none is if no two share a name.
 - Reruns never hide that a function lacks evidence: if a study has covered it for a market, one of the
   runs that did so either still applies or is listed. The same goes for a part that keeps its name.
-- If a covered part has a new name and the same kind in its reruns' versions, and none of them covers
-  either name, the outdated run stays listed.
+- If a covered part keeps its kind in the reruns' versions, under a name that the old run's version
+  lacks, and no rerun covers either name, the outdated run stays listed.
 - The tests, and so reruns, alter no decision and nothing that's due.
 
 Of the command, it's proved that it exits with 0 only after it has written all of the report that it
