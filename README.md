@@ -263,5 +263,5 @@ a market, that a test's lists aren't empty, that no attribute is named `kind` or
 sizes and totals are in range.
 
 Scripts run the built command with its output lost in several ways, and on 5,000 parts in 5 versions
-and 20 markets, where a report takes under two seconds, or about two with 40,000 rulings. With 55,000
+and 20 markets, where a report takes under two seconds, or about three with 40,000 rulings. With 55,000
 more runs in `tests`, it takes about six.
