@@ -93,7 +93,7 @@ If an old run is still listed, compare its `markets` and `covers` with the rerun
 - It has to cover every function and part that the old run does, alone or with other reruns.
 - It can leave out a part that's in neither its own version nor the proposed one, but only if it covers,
   by name, every *new* part of the kind that the gone part had. A new part is one that the rerun's
-  version has, and the old run's version lacks.
+  version has, and the old run's version lacks. One rerun has to cover them all by itself.
 
 That's because the records can't tell a renaming from a removal. So an unrelated new part of that kind
 has to be covered too. And a renaming still passes for a removal if the part also changes its kind,
