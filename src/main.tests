@@ -1,15 +1,12 @@
-// These tests run the real command on a simulated machine.
+// The command's arguments, input, reports and exit codes.
 
 import server/scenarios { CommandResult, run_command }
+import ./command { with_tool }
 import ./design
 import ./devices { random_records }
 import ./helpers { sample }
 
 const sample_report: Str = embed "../examples/meter-C.txt"
-
-fn with_tool(scene: fn()) {
-  scenarios.run(main, autostart: false, files: [("meter.json", sample)], scene)
-}
 
 test "the sample's report, from a file or from standard input" with scenarios {
   with_tool(() => {

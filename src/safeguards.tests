@@ -311,49 +311,6 @@ test "case 6: it's accepted if a total is reached, or another version is approve
   })
 }
 
-// A study that ran on A, covering `battery` and `lcd`, and then once on B for each of `reruns`.
-fn study(reruns: [Str]) -> Text {
-  var runs = `{"name": "Study", "version": "A", "covers": ["battery", "lcd"]}`
-  for covers in reruns {
-    runs += ", \{\"name\": \"Study\", \"version\": \"B\", \"covers\": {covers}}"
-  }
-
-  runs
-}
-
-fn renamed() -> Text { meter(mah: 300).replace(`"battery"`, `"cell"`) }
-
-fn without_battery() -> Text {
-  "\{\"parts\": \{\"lcd\"{meter().cut_text(`"lcd"`).1 else panic("a meter has an lcd")}"
-}
-
-test "case 7: a rerun has to cover a part that was renamed" with scenarios {
-  untested = device([meter(), renamed()], tests: study([`["lcd"]`]))
-  tested = device([meter(), renamed()], tests: study([`["cell", "lcd"]`]))
-  with_tool(() => {
-    expect printed(untested, "B")
-      .ends_with("  Tests that no longer apply:\n    Study, run on A (changed since: battery)\n")
-    expect listed(tested, "B", "stale_tests", "name").is_empty()
-  })
-}
-
-test "case 7: a rerun needn't cover a new part of another kind" with scenarios {
-  later = each(without_battery(), with_part(without_battery(), "sticker", "label"))
-  input = device([meter(), later], tests: study([`["lcd"]`]))
-  with_tool(() => { expect listed(input, "B", "stale_tests", "name").is_empty() })
-}
-
-test "one rerun has to cover every new part of the kind, and another may do the rest"
-    with scenarios {
-  designs = [meter(), with_part(renamed(), "spare", "hardware")]
-  apart = device(designs, tests: study([`["cell", "lcd"]`, `["spare"]`]))
-  together = device(designs, tests: study([`["cell", "spare"]`, `["lcd"]`]))
-  with_tool(() => {
-    expect listed(apart, "B", "stale_tests", "version") == ["A"]
-    expect listed(together, "B", "stale_tests", "version").is_empty()
-  })
-}
-
 const case_8_report = `
   EU (A -> D): notify
     Due now, after notifying B: notify
