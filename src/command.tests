@@ -26,3 +26,17 @@ pub fn check(input: Str, version: Str, position: Int = 0) -> json.Tree {
 pub fn listed(input: Str, version: Str, list: Str, field: Str) -> List<Text> {
   check(input, version).at(list).items().map(item => item.at(field).text())
 }
+
+// Returns the EU's decision and its "at least".
+pub fn decided(input: Str, version: Str) -> (Text, Text) {
+  entry = check(input, version)
+  (entry.at("decision").text(), entry.at("at_least").text())
+}
+
+// How the command ends when the records have just these mistakes.
+pub fn refusal(messages: [Str]) -> CommandResult {
+  CommandResult {
+    exit_code: 1,
+    stderr: messages.map(message => "filing-check: {message}\n").join(""),
+  }
+}
