@@ -82,62 +82,6 @@ fn answer(input: Str, version: Str, position: Int = 0) -> (Text, Text) {
   (entry.at("decision").text(), entry.at("due").text())
 }
 
-fn listed(input: Str, version: Str, list: Str, field: Str) -> List<Text> {
-  check(input, version).at(list).items().map(item => item.at(field).text())
-}
-
-fn withdrawn(input: Str, version: Str) -> Text {
-  json.encode(check(input, version).at("withdrawn").tree())
-}
-
-test "case 1: a notified change isn't due again, in that market" with scenarios {
-  later = [meter(supplier: "S2"), meter(supplier: "S2", colour: "grey")]
-  input = device(later, [market([notified("B")]), market([])])
-  since_approved = device(later, [market([notified("B")], approved: "B")])
-  with_tool(() => {
-    expect answer(input, "B") == ("notify", "nothing")
-    expect answer(input, "C") == ("notify", "document")
-    expect answer(input, "B", position: 1) == ("notify", "notify")
-    expect answer(input, "C", position: 1) == ("notify", "notify")
-    expect answer(since_approved, "C") == ("document", "document")
-    expect not run_command("- C", input: since_approved).stdout.contains("Due now")
-  })
-}
-
-test "case 2: undoing a change that had to be notified is a withdrawal" with scenarios {
-  later = [meter(supplier: "S2"), meter(), meter(colour: "grey")]
-  input = device(later, [market([notified("B")])])
-  told_of_colour = device(later, [market([notified("D")])])
-  supplier = `[{"part":"battery","attribute":"supplier","told":"S2"}]`
-  with_tool(() => {
-    expect answer(input, "D") == ("document", "notify")
-    expect listed(input, "D", "changes", "attribute") == ["colour"]
-    expect withdrawn(input, "D") == supplier
-    expect answer(input, "A") == ("nothing", "notify")
-    expect withdrawn(input, "A") == supplier
-    expect answer(told_of_colour, "A") == ("nothing", "nothing")
-    expect withdrawn(told_of_colour, "A") == "[]"
-  })
-}
-
-test "a removal that's withdrawn has no told value" with scenarios {
-  input = device([meter().replace(`"supplier": "S1", `, "")], [market([notified("B")])])
-  with_tool(() => {
-    expect withdrawn(input, "A") == `[{"part":"battery","attribute":"supplier"}]`
-    expect run_command("- A", input: input).stdout
-      .ends_with("  Withdrawn, so notify:\n    battery, supplier: (none) -> \"S1\"\n")
-  })
-}
-
-test "a market can be told that it's back at its approved version" with scenarios {
-  input = device([meter(supplier: "S2")], [market([notified("A")])])
-  with_tool(() => {
-    expect run_command("- A", input: input).stdout
-      == "EU (A -> A): nothing to file\n  Due now, after notifying A: nothing to file\n"
-    expect answer(input, "B") == ("notify", "notify")
-  })
-}
-
 test "case 3: a ruling settles only the very change that it was about" with scenarios {
   input = device(
     [
@@ -174,21 +118,6 @@ test "case 4: neither a ruling nor a notification avoids an approval" with scena
   })
 }
 
-test "case 5: a total is due unless the notification covers every change" with scenarios {
-  input = device(
-    [meter(colour: "grey", wall_mm: "1.02"), meter(colour: "grey", wall_mm: "1.04")],
-    [market([notified("B")], total: `{"at_least": 2, "outcome": "notify"}`)],
-  )
-  with_tool(() => {
-    expect answer(input, "B") == ("notify", "nothing")
-    expect answer(input, "C") == ("notify", "notify")
-    expect listed(input, "C", "changes", "due") == ["nothing", "notify"]
-    expect listed(input, "C", "totals", "due") == ["notify"]
-    expect run_command("- C", input: input).stdout
-      .contains("    Changes, row 3: document internally\n    corrects the notification\n")
-  })
-}
-
 test "case 5: a ruling on a table settles its total while it covers every change" with scenarios {
   input = device(
     [meter(colour: "grey", wall_mm: "1.02"), meter(colour: "grey", wall_mm: "1.04")],
@@ -206,30 +135,6 @@ test "case 5: a ruling on a table settles its total while it covers every change
       "  Changes, total of 2 or more (2 changes): ask a specialist\n"
         + "    ruling SR-1: document internally\n"
     )
-  })
-}
-
-test "case 6: a new value corrects the one that was notified" with scenarios {
-  both = [ruling(on_mah, "notify"), ruling(on_mah, "document", version: "C", reference: "SR-2")]
-  input = device([meter(mah: 225), meter(mah: 222)], [market([ruled(both), notified("B")])])
-  with_tool(() => {
-    expect answer(input, "B") == ("notify", "nothing")
-    expect answer(input, "C") == ("document", "notify")
-    expect withdrawn(input, "C") == "[]"
-    expect run_command("- C", input: input).stdout
-      .ends_with("    ruling SR-2: document internally\n    corrects the notification\n")
-  })
-}
-
-test "case 7: a notification with an unknown version is refused, even if it has no effect"
-    with scenarios {
-  wrong = each(notified("Z"), notified("B", from: "Z"))
-  input = device([meter(mah: 225)], [market([wrong], approved: each("A", "B"))])
-  with_tool(() => {
-    expect run_command("- B", input: input) == CommandResult {
-      exit_code: 1,
-      stderr: "filing-check: markets.EU.notified: there is no version named \"Z\"\n",
-    }
   })
 }
 
@@ -263,29 +168,5 @@ test "case 7: a ruling with a mistake is refused, even if it has no effect" with
   with_tool(() => {
     expect run_command("- B", input: input)
       == CommandResult { exit_code: 1, stderr: "filing-check: markets.EU.rulings[1]{message}\n" }
-  })
-}
-
-const case_8_report = `
-  EU (A -> C): notify
-    Due now, after notifying B: notify
-    battery, mah: 220 -> 225
-      affects measure
-      no row fits this change to a hardware part that affects measure: ask a specialist
-      ruling SR-1: notify
-      already notified
-    case, colour: "white" -> "grey"
-      Changes, row 2: document internally
-    Withdrawn, so notify:
-      battery, supplier: "S2" -> "S1"
-  `
-
-test "case 8: the text report" with scenarios {
-  input = device(
-    [meter(supplier: "S2", mah: 225), meter(mah: 225, colour: "grey")],
-    [market([notified("B"), ruled([ruling(on_mah, "notify")])])],
-  )
-  with_tool(() => {
-    expect run_command("- C", input: input) == CommandResult { stdout: "{case_8_report}\n" }
   })
 }

@@ -33,6 +33,12 @@ pub fn decided(input: Str, version: Str) -> (Text, Text) {
   (entry.at("decision").text(), entry.at("at_least").text())
 }
 
+// Returns a market's decision and what's due.
+pub fn decision_and_due(input: Str, version: Str, position: Int = 0) -> (Text, Text) {
+  entry = check(input, version, position)
+  (entry.at("decision").text(), entry.at("due").text())
+}
+
 // How the command ends when the records have just these mistakes.
 pub fn refusal(messages: [Str]) -> CommandResult {
   CommandResult {

@@ -35,6 +35,34 @@ pub fn with_battery_renamed(design: Str) -> Text { design.replace(`"battery"`, `
 
 pub const document_all = `{"outcome": "document"}`
 
+// No row here fits a change to `mah`.
+pub const four_rows = `
+  {"attribute": "supplier", "outcome": "notify"},
+  {"attribute": "colour", "outcome": "document"},
+  {"attribute": "wall_mm", "size": {"unit": "percent", "up_to": 5}, "outcome": "document"},
+  {"attribute": "wall_mm", "size": {"unit": "percent", "over": 5}, "outcome": "seek_approval"}
+  `
+
+pub fn total(at_least: Int, outcome: Str) -> Text {
+  "\{\"at_least\": {at_least}, \"outcome\": \"{outcome}\"}"
+}
+
+pub fn notice(version: Str, from: Str = "A") -> Text {
+  "\{\"from\": \"{from}\", \"version\": \"{version}\"}"
+}
+
+// What a ruling may be about.
+pub const on_mah = `"part": "battery", "attribute": "mah"`
+pub const on_changes = `"table": "Changes"`
+
+// A ruling from A.
+pub fn ruling(subject: Str, outcome: Str, version: Str = "B", reference: Str = "SR-1") -> Text {
+  """
+    \{"from": "A", "version": "{version}", "reference": "{reference}", "outcome": "{outcome}",
+      {subject}}
+    """
+}
+
 // A market with one table, named Changes. Its rows, and its totals, are separated by commas.
 pub fn market(
   approved: Str = "A",

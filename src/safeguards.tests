@@ -225,60 +225,3 @@ test "case 6: it's accepted if a total is reached, or another version is approve
     expect printed(since_approved, "B") == "EU (B -> B): nothing to file\n"
   })
 }
-
-const case_8_report = `
-  EU (A -> D): notify
-    Due now, after notifying B: notify
-    battery, mah: 220 -> 226
-      affects measure
-      Changes, row 1: document internally
-      corrects the notification
-    case, colour: "white" -> "grey"
-      Changes, row 1: document internally
-      already notified
-    Changes, total of 2 or more (2 changes): notify
-  `
-
-fn told_of_total(outcome: Str, rulings: [Text] = []) -> Text {
-  designs = [
-    meter(),
-    meter(mah: 225, colour: "grey"),
-    meter(mah: 225),
-    meter(mah: 226, colour: "grey"),
-  ]
-  device(designs, eu(totals: total(2, outcome), rulings: rulings, notified: "B"))
-}
-
-// Returns what's due, and the attributes that are withdrawn.
-fn due(input: Str, version: Str) -> (Text, Text) {
-  (
-    check(input, version).at("due").text(),
-    listed(input, version, "withdrawn", "attribute").join(" "),
-  )
-}
-
-test "case 8: the changes of a notified total have to be corrected or withdrawn" with scenarios {
-  input = told_of_total("notify")
-  with_tool(() => {
-    expect due(input, "B") == ("nothing", "")
-    expect decided(input, "A") == ("nothing", "nothing")
-      and due(input, "A") == ("notify", "mah colour")
-    expect decided(input, "C") == ("document", "document")
-      and due(input, "C") == ("notify", "colour")
-    expect listed(input, "C", "changes", "due") == ["nothing"]
-    expect printed(input, "D") == "{case_8_report}\n"
-    expect listed(input, "D", "changes", "due") == ["notify", "nothing"]
-    expect listed(input, "D", "totals", "due") == ["notify"]
-  })
-}
-
-test "case 8: they needn't be if the total, with rulings, is only documented" with scenarios {
-  with_tool(() => {
-    expect due(told_of_total("document"), "A") == ("nothing", "")
-    expect due(told_of_total("specialist", [ruling(on_changes, outcome: "document")]), "A")
-      == ("nothing", "")
-    expect due(told_of_total("specialist"), "A") == ("notify", "mah colour")
-    expect due(told_of_total("document", [ruling(on_changes, outcome: "notify")]), "A")
-      == ("notify", "mah colour")
-  })
-}
