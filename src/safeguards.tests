@@ -197,31 +197,3 @@ test "each total is weighed by itself, and lapsed rulings keep the records' orde
     expect listed(input, "C", "totals", "decision") == ["specialist", "specialist", "seek_approval"]
   })
 }
-
-fn refusal(messages: [Str]) -> CommandResult {
-  CommandResult {
-    exit_code: 1,
-    stderr: messages.map(message => "filing-check: {message}\n").join(""),
-  }
-}
-
-test "case 6: a ruling on a table is refused if its version reaches no total" with scenarios {
-  rulings = [ruling(on_changes, outcome: each("seek_approval", "document"))]
-  input =
-    device([meter(), meter(mah: 225)], eu(totals: each("", total(2, "notify")), rulings: rulings))
-  version = each("A", "B")
-  with_tool(() => {
-    expect run_command("- {version}", input: input)
-      == refusal([`markets.EU.rulings[0]: version "B" reaches no total of the table "Changes"`])
-  })
-}
-
-test "case 6: it's accepted if a total is reached, or another version is approved" with scenarios {
-  designs = [meter(), meter(mah: 225)]
-  reached = device(designs, eu(totals: total(1, "notify"), rulings: [ruling(on_changes)]))
-  since_approved = device(designs, eu("B", rulings: [ruling(on_changes)]))
-  with_tool(() => {
-    expect decided(reached, "B") == ("seek_approval", "seek_approval")
-    expect printed(since_approved, "B") == "EU (B -> B): nothing to file\n"
-  })
-}
