@@ -2,7 +2,10 @@
 
 import server/scenarios
 import ./command { check, decided, listed, printed, with_tool }
-import ./meters { device, market, meter, notice, on_changes, on_mah, ruling, total, with_part }
+import ./meters {
+  device, document_all, market, meter, notice, on_changes, on_mah, ruling, total,
+  with_battery_renamed, with_part,
+}
 
 // Returns the references that have lapsed on each change, and then on each total.
 fn lapsed(input: Str, version: Str) -> List<Text> {
@@ -107,5 +110,53 @@ test "each total is weighed by itself, and lapsed rulings keep the records' orde
   with_tool(() => {
     expect lapsed(input, "C") == ["", "SR-3 SR-1", "SR-1", ""]
     expect listed(input, "C", "totals", "decision") == ["specialist", "specialist", "seek_approval"]
+  })
+}
+
+test "a ruling lapses even if another change already needs approval" with scenarios {
+  rows = document_all + `, {"attribute": "supplier", "outcome": "seek_approval"}`
+  input = device(
+    [meter(), meter(mah: 225), meter(supplier: "S2", mah: 226)],
+    [market(rows: rows, rulings: [ruling(on_mah, "seek_approval")])],
+  )
+  with_tool(() => {
+    expect decided(input, "C") == ("specialist", "seek_approval")
+    expect listed(input, "C", "changes", "attribute") == ["mah", "supplier"]
+    expect listed(input, "C", "changes", "decision") == ["specialist", "seek_approval"]
+    expect lapsed(input, "C") == ["SR-1", ""]
+  })
+}
+
+const corrected_lapse_report = `
+  EU (A -> C): ask a specialist, and at least document internally
+    Due now, after notifying B: ask a specialist, and at least notify
+    battery, mah: 220 -> 226
+      affects measure
+      Changes, row 1: document internally
+      ruling SR-1 (notify) has lapsed: ask a specialist
+      corrects the notification
+  `
+
+test "a change whose ruling has lapsed still corrects the notification" with scenarios {
+  input = device(
+    [meter(), meter(mah: 225), meter(mah: 226)],
+    [market(rulings: [ruling(on_mah, "notify")], notified: notice("B"))],
+  )
+  with_tool(() => { expect printed(input, "C") == "{corrected_lapse_report}\n" })
+}
+
+test "when a part is renamed, its ruling lapses on the removal of the old name" with scenarios {
+  input = device(
+    [meter(), meter(mah: 225), with_battery_renamed(meter(mah: 225))],
+    [market(rulings: [ruling(on_mah, "seek_approval")])],
+  )
+  with_tool(() => {
+    expect decided(input, "C") == ("specialist", "document")
+    expect printed(input, "C").contains("  battery, mah: 220 -> (none)\n")
+    expect listed(input, "C", "changes", "part")[2] == "battery"
+    expect listed(input, "C", "changes", "attribute")[2] == "mah"
+    expect lapsed(input, "C") == ["", "", "SR-1", "", "", "", "", ""]
+    expect listed(input, "C", "changes", "decision")
+      == List.filled_by(8, at => Text(if at == 2 { "specialist" } else { "document" }))
   })
 }

@@ -1,5 +1,8 @@
+import server/scenarios
+import ./command { decided, listed, printed, with_tool }
 import ./design { Number }
 import ./helpers { design_of, part }
+import ./meters
 import ./size { SizeRange }
 import ./tables { Row }
 
@@ -130,4 +133,19 @@ test "a change that fits two rows of a table counts once toward its total" {
   rows: List<Row> = [Row { outcome: :document }, Row { kind: "hardware", outcome: :document }]
   counted = Table { name: "All", rows, totals: [Total { at_least: 2, outcome: :notify }] }
   expect review([counted], meter(100), meter(101), []).decision == :settled(:document)
+}
+
+test "a new part's kind, links and attributes each count toward a total" with scenarios {
+  with_sticker = meters.meter().replace(
+    `"case":`,
+    `"sticker": {"kind": "hardware", "affects": [], "attributes": {"colour": "red"}}, "case":`,
+  )
+  eu = meters.market(totals: meters.total(3, "notify"))
+  input = meters.device([meters.meter(), with_sticker], [eu])
+  with_tool(() => {
+    expect listed(input, "B", "changes", "attribute") == ["affects", "colour", "kind"]
+    expect listed(input, "B", "changes", "decision") == ["document", "document", "document"]
+    expect printed(input, "B").ends_with("  Changes, total of 3 or more (3 changes): notify\n")
+    expect decided(input, "B") == ("notify", "notify")
+  })
 }

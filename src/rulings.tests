@@ -52,6 +52,16 @@ test "a ruling on a table settles its total while it covers every change" with s
   })
 }
 
+test "rulings that share a reference are each listed, and the strictest wins" with scenarios {
+  rulings = [ruling(on_mah, "notify"), ruling(on_mah, "document")]
+  input = device([meter(), meter(mah: 225)], [market(rulings: rulings)])
+  with_tool(() => {
+    expect decided(input, "B") == ("notify", "notify")
+    expect printed(input, "B")
+      .ends_with("    ruling SR-1: notify\n    ruling SR-1: document internally\n")
+  })
+}
+
 // Rulings that are refused.
 
 test "a ruling with a mistake is refused, even if it has no effect" with scenarios {
@@ -106,5 +116,16 @@ test "a ruling on a table is accepted if a total is reached, or another version 
   with_tool(() => {
     expect decided(reached, "B") == ("seek_approval", "seek_approval")
     expect printed(since_approved, "B") == "EU (B -> B): nothing to file\n"
+  })
+}
+
+test "a total that isn't reached is reported after the rulings' other mistakes" with scenarios {
+  rulings = [ruling(on_changes, "notify"), ruling(on_mah, "notify", "Z")]
+  input = device([meter(), meter(mah: 225)], [market(rulings: rulings)])
+  with_tool(() => {
+    expect run_command("- B", input: input) == refusal([
+      `markets.EU.rulings[1]: there is no version named "Z"`,
+      `markets.EU.rulings[0]: version "B" reaches no total of the table "Changes"`,
+    ])
   })
 }

@@ -45,6 +45,27 @@ test "numbers are compared only within an attribute, and beside any other mistak
   })
 }
 
+test "each version is compared with the first to have that value" with scenarios {
+  input = device(["2.1", "2.10", "2.100", "2.1"].map(version => meter(version: version)))
+  with_tool(() => {
+    expect run_command("- A", input: input) == refusal([
+      `designs.B.parts.lcd: "version" of "lcd" is 2.1 in "A" and 2.10 in "B": write them alike, or in quotes`,
+      `designs.C.parts.lcd: "version" of "lcd" is 2.1 in "A" and 2.100 in "C": write them alike, or in quotes`,
+    ])
+  })
+}
+
+test "2.9 to 2.10 is shown and measured as a fall to 2.1" with scenarios {
+  on_a_fall = `
+    {"attribute": "version", "size": {"unit": "absolute", "direction": "down"}, "outcome": "notify"}
+    `
+  input = device([meter(version: "2.9"), meter(version: "2.10")], [market(rows: on_a_fall)])
+  with_tool(() => {
+    expect decided(input, "B") == ("notify", "notify")
+    expect printed(input, "B").contains("  lcd, version: 2.9 -> 2.1\n")
+  })
+}
+
 // A number, and one way to write it with that many decimal places.
 data Written { hundredths: Int, places: Int, text: Text }
 
