@@ -4,9 +4,9 @@ import random { Rng }
 import ./decision { Outcome }
 import ./design { Design, Name, Number, Part, Place }
 import ./evidence { CompletedTest }
+import ./helpers { review_without_rulings }
 import ./notification { Notification }
 import ./records { Market, Records }
-import ./review { review }
 import ./rulings { Ruling, Verdict }
 import ./size { Direction, Limit, SizeRange, Unit }
 import ./tables { Action, Row, Table, Total }
@@ -177,10 +177,10 @@ pub fn without_idle_rulings(take supplied: Records) -> Records {
   for _, edit market in supplied.markets {
     approved = supplied.designs[market.approved]
     market.rulings = market.rulings.filter(ruling => {
-      ruling.table is none
-        or ruling.from != market.approved
-        or review(market.tables, approved, supplied.designs[ruling.version], functions).totals
-          .any(reached => reached.table == ruling.table)
+      if ruling.table is none or ruling.from != market.approved { return true }
+      ruled = supplied.designs[ruling.version]
+      review_without_rulings(market.tables, approved, ruled, functions).totals
+        .any(reached => reached.table == ruling.table)
     })
   }
 

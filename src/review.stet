@@ -190,7 +190,7 @@ pub fn review(
   approved: Design,
   proposed: Design,
   functions: [Name],
-  market_rulings: Rulings = Rulings.empty(),
+  market_rulings: Rulings,
 ) -> Review {
   claim lists_changes(result.findings, approved, proposed, functions)
   claim trace_changes(approved, proposed, functions) returns _

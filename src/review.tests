@@ -1,7 +1,7 @@
 import server/scenarios
 import ./command { decided, listed, printed, with_tool }
 import ./design { Number }
-import ./helpers { design_of, part }
+import ./helpers { design_of, part, review_without_rulings }
 import ./meters
 import ./size { SizeRange }
 import ./tables { Row }
@@ -36,11 +36,11 @@ fn hardware() -> Table {
 }
 
 fn decision_on(approved: Design, proposed: Design) -> Decision {
-  review([hardware()], approved, proposed, ["measure"]).decision
+  review_without_rulings([hardware()], approved, proposed, ["measure"]).decision
 }
 
 test "an unchanged design needs nothing" {
-  expect review([], meter(100), meter(100), [])
+  expect review_without_rulings([], meter(100), meter(100), [])
     == Review { decision: :settled(:nothing), due: :settled(:nothing), findings: [], totals: [] }
 }
 
@@ -51,7 +51,7 @@ test "steps that are each small add up from the approved design" {
 }
 
 test "the market needs the strictest filing of any change" {
-  found = review([hardware()], meter(100), meter(101, "blue"), ["measure"])
+  found = review_without_rulings([hardware()], meter(100), meter(101, "blue"), ["measure"])
   expect found.findings.map(finding => finding.decision)
     == [Decision.settled(:notify), Decision.settled(:document)]
   expect found.decision == :settled(:notify)
@@ -64,9 +64,11 @@ test "an unclassified change goes to a specialist, even beside one that needs ap
 
 test "a row about a function doesn't settle a change that never reaches it" {
   market_tables = [Table { name: "T", rows: [Row { function: "measure", outcome: :document }] }]
-  expect review(market_tables, meter(100), meter(101), ["measure"]).decision == :settled(:document)
-  expect review(market_tables, meter(100), meter(100, font: "sans"), ["measure"]).decision
-    == :specialist(:nothing)
+  expect review_without_rulings(market_tables, meter(100), meter(101), ["measure"]).decision
+    == :settled(:document)
+  expect review_without_rulings(market_tables, meter(100), meter(100, font: "sans"), [
+    "measure",
+  ]).decision == :specialist(:nothing)
 }
 
 // The chip affects `measure` in neither design.
@@ -75,8 +77,9 @@ test "a chain with a link from each design brings in its function's rows, and se
   rows: List<Row> = [Row { function: "measure", outcome }]
   approved = design_of([("chip", part("hardware", ["board"])), ("board", part("hardware", []))])
   proposed = design_of([("chip", part("hardware", [])), ("board", part("hardware", ["measure"]))])
-  expect review([Table { name: "T", rows }], approved, proposed, ["measure"]).decision
-    == :specialist(outcome.filing)
+  expect review_without_rulings([Table { name: "T", rows }], approved, proposed, [
+    "measure",
+  ]).decision == :specialist(outcome.filing)
 }
 
 test "a row about a part's old kind and its new function doesn't settle the old kind" {
@@ -86,8 +89,9 @@ test "a row about a part's old kind and its new function doesn't settle the old 
   ]
   approved = design_of([("guide", part("software", []))])
   proposed = design_of([("guide", part("label", ["display"]))])
-  expect review([Table { name: "T", rows }], approved, proposed, ["display"]).decision
-    == :specialist(:document)
+  expect review_without_rulings([Table { name: "T", rows }], approved, proposed, [
+    "display",
+  ]).decision == :specialist(:document)
 }
 
 test "a row about a function settles a part that affects it in just one of the designs" {
@@ -95,8 +99,9 @@ test "a row about a function settles a part that affects it in just one of the d
   unlinked = design_of([("guide", part("label", []))])
   linked = design_of([("guide", part("label", ["display"]))])
   (approved, proposed) = each((unlinked, linked), (linked, unlinked), (design_of([]), linked))
-  expect review([Table { name: "T", rows }], approved, proposed, ["display"]).decision
-    == :settled(:document)
+  expect review_without_rulings([Table { name: "T", rows }], approved, proposed, [
+    "display",
+  ]).decision == :settled(:document)
 }
 
 test "many small changes to different attributes can require a filing together" {
@@ -111,11 +116,11 @@ test "many small changes to different attributes can require a filing together" 
   ]
 
   // The label isn't under the table that has the total.
-  one = review(market_tables, meter(100), meter(101, font: "sans"), [])
+  one = review_without_rulings(market_tables, meter(100), meter(101, font: "sans"), [])
   expect one.decision == :settled(:document)
   expect one.totals.is_empty()
 
-  two = review(market_tables, meter(100), meter(101, "blue"), [])
+  two = review_without_rulings(market_tables, meter(100), meter(101, "blue"), [])
   expect two.decision == :settled(:notify)
   expect two.totals == [
     ReachedTotal {
@@ -132,7 +137,8 @@ test "many small changes to different attributes can require a filing together" 
 test "a change that fits two rows of a table counts once toward its total" {
   rows: List<Row> = [Row { outcome: :document }, Row { kind: "hardware", outcome: :document }]
   counted = Table { name: "All", rows, totals: [Total { at_least: 2, outcome: :notify }] }
-  expect review([counted], meter(100), meter(101), []).decision == :settled(:document)
+  expect review_without_rulings([counted], meter(100), meter(101), []).decision
+    == :settled(:document)
 }
 
 test "a new part's kind, links and attributes each count toward a total" with scenarios {

@@ -48,10 +48,6 @@ pub type Rulings {
   designs: read Map<Name, Design>,
 }
 
-const no_designs: Map<Name, Design> = Map()
-
-pub fn Rulings.empty() -> Rulings { Rulings { designs: no_designs } }
-
 pub fn Rulings.new(
   recorded: [Ruling],
   approved: Name,
