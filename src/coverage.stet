@@ -3,8 +3,6 @@
 import ./design { Design, Name, Place }
 import ./impact { Impact, has_kind, trace_changes }
 import ./links { leads_to }
-import ./review { Finding }
-import ./tables { Table }
 
 // The changes that checking a version would list.
 pub type Coverage { listed: Map<Place, Impact> }
@@ -38,13 +36,6 @@ pub fn Coverage.covers(self, change: Impact) -> Bool {
     and Set.of(listed.functions) == Set.of(change.functions)
 }
 
-// Whether it covers every change that the table's totals count.
-pub fn Coverage.covers_totals(self, counted: Table, findings: [Finding]) -> Bool {
-  claim result == @has_all(counted, findings)
-
-  findings.all(finding => @covers(finding.impact) or not counted.applies_to(finding.impact))
-}
-
 // What covering means, for the claims.
 
 pub spec fn Coverage.has(self, change: Impact) -> Bool {
@@ -54,12 +45,6 @@ pub spec fn Coverage.has(self, change: Impact) -> Bool {
     and every function: Name {
       listed.functions.has(function) == change.functions.has(function)
     }
-}
-
-pub spec fn Coverage.has_all(self, counted: Table, findings: [Finding]) -> Bool {
-  every finding in findings {
-    if counted.applies_to(finding.impact) { @has(finding.impact) }
-  }
 }
 
 // Whether checking the version would list the same part, attribute, new value, kinds and functions.

@@ -13,7 +13,7 @@ import ./links { leads_to }
 import ./notification { review_after_notifying }
 import ./records { Market, Records }
 import ./reruns { is_relied_on }
-import ./review { Finding, Review, change_has_a_finding, lists_changes, review }
+import ./review { Finding, Review, change_has_a_finding, impacts_of, lists_changes, review }
 import ./rulings { Ruling, Rulings }
 import ./tables { Row, Situation, Table }
 
@@ -356,7 +356,9 @@ pub proof fn ruling_on_a_total_never_vanishes(
   change_has_a_finding(untold.findings, approved, proposed, functions, place)
   prove every counted in market.tables {
     if ruling.table == counted.name and ruling.outcome != :document {
-      own.is_outstanding_on_totals(ruling, counted, untold.findings)
+      any impact in tables.counted_changes(counted, impacts_of(untold.findings)) {
+        own.is_outstanding(ruling, :totals(counted.name), impact.change)
+      }
     }
   } by {
     row_is_counted(row, counted, untold.findings, approved, proposed, functions, place)

@@ -64,6 +64,15 @@ fn with_due(take finding: Finding, told: Coverage, corrected: Set<Place>) -> Fin
   Finding { ..finding, due, is_correction }
 }
 
+// Whether the notification covers every change that the table's totals count.
+fn covers_totals(told: Coverage, counted: Table, findings: [Finding]) -> Bool {
+  claim result == every finding in findings {
+    if counted.applies_to(finding.impact) { told.has(finding.impact) }
+  }
+
+  findings.all(finding => told.covers(finding.impact) or not counted.applies_to(finding.impact))
+}
+
 fn totals_with_due(found: Review, market_tables: [Table], told: Coverage) -> List<ReachedTotal> {
   claim result.size == found.totals.size and every at, reached in found.totals {
     result[at] == ReachedTotal { ..reached, due: result[at].due }
@@ -71,12 +80,16 @@ fn totals_with_due(found: Review, market_tables: [Table], told: Coverage) -> Lis
 
   claim every reached in result {
     is_left(reached.due, reached.decision, every counted in market_tables {
-      if counted.name == reached.table { told.has_all(counted, found.findings) }
+      every finding in found.findings {
+        if counted.name == reached.table and counted.applies_to(finding.impact) {
+          told.has(finding.impact)
+        }
+      }
     })
   }
 
   untold_tables = market_tables.filter_map(
-    counted => if told.covers_totals(counted, found.findings) { none } else { counted.name }
+    counted => if covers_totals(told, counted, found.findings) { none } else { counted.name }
   )
 
   found.totals.map(reached => ReachedTotal {

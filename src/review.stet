@@ -5,8 +5,8 @@
 import ./decision { Decision, Outcome, combine }
 import ./design { Change, Design, Name, Place, lists_each_change_once }
 import ./impact { Impact, is_exactly_traced, trace_changes }
-import ./rulings { Ruling, Rulings, decide, has_lapsed, is_exact }
-import ./tables { Reason, Table, Total, calls_for, classify }
+import ./rulings { Ruling, Rulings, Subject, decide, is_exact }
+import ./tables { Reason, Table, Total, calls_for, classify, counted_changes, reaches, tally }
 
 // One changed attribute, and what it would require by itself.
 pub data Finding {
@@ -42,14 +42,13 @@ pub data Review {
 // Whether the finding has just the rulings that apply or have lapsed, and its decision does all
 // that they and the tables call for, and asks for nothing else.
 internal spec fn Finding.follows(self, market_tables: [Table], market_rulings: Rulings) -> Bool {
-  (every ruling: Ruling {
-    @rulings.has(ruling) == market_rulings.applies_to_change(ruling, @impact)
-  })
-    and (every ruling: Ruling {
-      @lapsed_rulings.has(ruling)
-        == (market_rulings.is_outstanding(ruling, :change(@impact.change.place), @impact.change)
-          and has_lapsed(ruling, @decision, @rulings))
-    })
+  market_rulings.are_listed(
+    :change(@impact.change.place),
+    [@impact],
+    @decision,
+    @rulings,
+    @lapsed_rulings,
+  )
     and every outcome: Outcome {
       is_exact(
         @decision,
@@ -68,8 +67,9 @@ fn judge(market_tables: [Table], take impact: Impact, market_rulings: Rulings) -
   claim result.due == result.decision and not result.is_correction
 
   reasons = classify(market_tables, impact)
-  applied = market_rulings.on_change(impact)
-  outstanding = market_rulings.outstanding_on_change(impact.change)
+  subject = Subject.change(impact.change.place)
+  applied = market_rulings.on(subject, [impact])
+  outstanding = market_rulings.outstanding_on(subject, [impact])
   decided = decide(reasons.map(reason => reason.outcome()), applied, outstanding)
   Finding {
     impact,
@@ -81,28 +81,23 @@ fn judge(market_tables: [Table], take impact: Impact, market_rulings: Rulings) -
   }
 }
 
-pub spec fn reaches(total: Total, counted: Table, findings: [Finding]) -> Bool {
-  findings.count(finding => counted.applies_to(finding.impact)) >= total.at_least
-}
-
-// Whether this is a total of the table that the findings reach, decided as a finding is.
+// Whether this is a total of the table that the changes reach, decided as a finding is.
 spec fn ReachedTotal.follows(
   self,
   counted: Table,
-  findings: [Finding],
+  impacts: [Impact],
   market_rulings: Rulings,
 ) -> Bool {
   @table == counted.name
     and counted.totals.has(@total)
-    and reaches(@total, counted, findings)
-    and (every ruling: Ruling {
-      @rulings.has(ruling) == market_rulings.applies_to_totals(ruling, counted, findings)
-    })
-    and (every ruling: Ruling {
-      @lapsed_rulings.has(ruling)
-        == (market_rulings.is_outstanding_on_totals(ruling, counted, findings)
-          and has_lapsed(ruling, @decision, @rulings))
-    })
+    and reaches(@total, counted, impacts)
+    and market_rulings.are_listed(
+      :totals(counted.name),
+      counted_changes(counted, impacts),
+      @decision,
+      @rulings,
+      @lapsed_rulings,
+    )
     and every outcome: Outcome {
       is_exact(@decision, outcome, @total.outcome == outcome, @rulings, @lapsed_rulings)
     }
@@ -110,27 +105,27 @@ spec fn ReachedTotal.follows(
 
 fn reached_totals(
   counted: Table,
-  findings: [Finding],
+  impacts: [Impact],
   market_rulings: Rulings,
 ) -> List<ReachedTotal> {
   claim every reached in result {
-    reached.follows(counted, findings, market_rulings) and reached.due == reached.decision
+    reached.follows(counted, impacts, market_rulings) and reached.due == reached.decision
   }
 
   claim every total in counted.totals {
-    if reaches(total, counted, findings) {
+    if reaches(total, counted, impacts) {
       any reached in result { reached.total == total }
     }
   }
 
-  changes = findings.count(finding => counted.applies_to(finding.impact))
-  applied = market_rulings.on_totals(counted, findings)
-  outstanding = market_rulings.outstanding_on_totals(counted, findings)
-  counted.totals.filter(total => changes >= total.at_least).map(total => {
+  tallied = tally(counted, impacts)
+  applied = market_rulings.on(:totals(counted.name), tallied.changes)
+  outstanding = market_rulings.outstanding_on(:totals(counted.name), tallied.changes)
+  tallied.reached.map(total => {
     decided = decide([total.outcome], applied, outstanding)
     ReachedTotal {
       table: counted.name,
-      changes,
+      changes: tallied.changes.size,
       total,
       rulings: applied,
       lapsed_rulings: decided.lapsed,
@@ -158,15 +153,16 @@ pub spec fn impacts_of(findings: [Finding]) -> [Impact] { findings.map(finding =
 // Whether each change and each total that's reached is decided by the tables and rulings, and the
 // market's decision does all that they ask and nothing else.
 pub spec fn is_decided(found: Review, market_tables: [Table], market_rulings: Rulings) -> Bool {
+  impacts = impacts_of(found.findings)
   (every finding in found.findings { finding.follows(market_tables, market_rulings) })
     and (every reached in found.totals {
-      any counted in market_tables { reached.follows(counted, found.findings, market_rulings) }
+      any counted in market_tables { reached.follows(counted, impacts, market_rulings) }
     })
     and (every counted in market_tables {
       every total in counted.totals {
-        if reaches(total, counted, found.findings) {
+        if reaches(total, counted, impacts) {
           any reached in found.totals {
-            reached.total == total and reached.follows(counted, found.findings, market_rulings)
+            reached.total == total and reached.follows(counted, impacts, market_rulings)
           }
         }
       }
@@ -208,9 +204,9 @@ pub fn review(
   // Whatever the tables hold, a changed design is never passed with nothing to do.
   claim (result.decision == :settled(:nothing)) == result.findings.is_empty()
 
-  findings = trace_changes(approved, proposed, functions)
-    .map(impact => judge(market_tables, impact, market_rulings))
-  totals = market_tables.flat_map(counted => reached_totals(counted, findings, market_rulings))
+  impacts = trace_changes(approved, proposed, functions)
+  findings = impacts.map(impact => judge(market_tables, impact, market_rulings))
+  totals = market_tables.flat_map(counted => reached_totals(counted, impacts, market_rulings))
   decided =
     combine(findings.map(finding => finding.decision) + totals.map(reached => reached.decision))
   Review { decision: decided, due: decided, findings, totals }

@@ -5,8 +5,6 @@ import ./coverage { Coverage, would_list }
 import ./decision { Decision, Outcome, strictest }
 import ./design { Change, Design, Name, Place }
 import ./impact { Impact }
-import ./review { Finding }
-import ./tables { Table }
 
 // A specialist can't refer the question on.
 pub table Verdict | as_outcome: Outcome {
@@ -33,6 +31,15 @@ pub type Subject = change(Place) | totals(table: Name)
 
 // Returns none unless the ruling names exactly one change or table.
 pub fn Ruling.subject(self) -> Subject? {
+  claim every place: Place {
+    (result == :change(place))
+      == (@part == place.part and @attribute == place.attribute and @table is none)
+  }
+
+  claim every name: Name {
+    (result == :totals(name)) == (@table == name and @part is none and @attribute is none)
+  }
+
   match (@part, @attribute, @table) {
     (some(part), some(attribute), none) => :change(Place { part, attribute })
     (none, none, some(name)) => :totals(name)
@@ -56,27 +63,13 @@ pub fn Rulings.new(
 ) -> Rulings {
   require designs.has(approved), recorded.all(ruling => designs.has(ruling.version))
   claim if recorded.is_empty() { result.is_empty() }
-  claim every ruling: Ruling, change: Impact {
-    result.applies_to_change(ruling, change)
+  claim every ruling: Ruling, subject: Subject, changes: List<Impact> {
+    result.applies(ruling, subject, changes)
       == (recorded.has(ruling)
         and ruling.from == approved
-        and ruling.part == change.change.place.part
-        and ruling.attribute == change.change.place.attribute
-        and ruling.table is none
-        and would_list(change, designs[approved], designs[ruling.version], functions))
-  }
-
-  claim every ruling: Ruling, counted: Table, findings: List<Finding> {
-    result.applies_to_totals(ruling, counted, findings)
-      == (recorded.has(ruling)
-        and ruling.from == approved
-        and ruling.table == counted.name
-        and ruling.part is none
-        and ruling.attribute is none
-        and every finding in findings {
-          if counted.applies_to(finding.impact) {
-            would_list(finding.impact, designs[approved], designs[ruling.version], functions)
-          }
+        and ruling.subject() == subject
+        and every change in changes {
+          would_list(change, designs[approved], designs[ruling.version], functions)
         })
   }
 
@@ -128,22 +121,16 @@ fn trace_versions(
   traced
 }
 
-// Returns the rulings that apply to the change, in the order of the records.
-pub fn Rulings.on_change(self, change: Impact) -> List<Ruling> {
-  claim every ruling: Ruling { result.has(ruling) == @applies_to_change(ruling, change) }
+// Returns the rulings that apply, in the order of the records. `changes` are the subject's one
+// change, or all that its totals count.
+pub fn Rulings.on(self, subject: Subject, changes: [read Impact]) -> List<Ruling> {
+  claim every ruling: Ruling { result.has(ruling) == @applies(ruling, subject, changes) }
 
-  named = @by_subject.get(Subject.change(change.change.place)) else return []
-  named.filter(ruling => @by_version[ruling.version].covers(change))
-}
-
-// Returns the rulings that apply to the table's totals, in the order of the records.
-pub fn Rulings.on_totals(self, counted: Table, findings: [Finding]) -> List<Ruling> {
-  claim every ruling: Ruling {
-    result.has(ruling) == @applies_to_totals(ruling, counted, findings)
-  }
-
-  named = @by_subject.get(Subject.totals(counted.name)) else return []
-  named.filter(ruling => @by_version[ruling.version].covers_totals(counted, findings))
+  named = @by_subject.get(subject) else return []
+  named.filter(ruling => {
+    ruled = @by_version[ruling.version]
+    changes.all(change => ruled.covers(change))
+  })
 }
 
 // Whether the ruling's version changed this attribute too, from the value that's now approved.
@@ -154,29 +141,15 @@ fn Rulings.moves(self, ruling: Ruling, change: Change) -> Bool {
     and @designs[ruling.version].value(change.place) != change.before
 }
 
-// Returns the strict rulings on the change's attribute that no approval has answered, in the order
-// of the records.
-pub fn Rulings.outstanding_on_change(self, change: Change) -> List<Ruling> {
+// Returns the strict rulings on the subject that no approval has answered, in the order of the
+// records.
+pub fn Rulings.outstanding_on(self, subject: Subject, changes: [read Impact]) -> List<Ruling> {
   claim every ruling: Ruling {
-    result.has(ruling) == @is_outstanding(ruling, :change(change.place), change)
+    result.has(ruling) == any impact in changes { @is_outstanding(ruling, subject, impact.change) }
   }
 
-  named = @strict.get(Subject.change(change.place)) else return []
-  named.filter(ruling => @moves(ruling, change))
-}
-
-// The same for the rulings on the table, as to any change that its totals count.
-pub fn Rulings.outstanding_on_totals(self, counted: Table, findings: [Finding]) -> List<Ruling> {
-  claim every ruling: Ruling {
-    result.has(ruling) == @is_outstanding_on_totals(ruling, counted, findings)
-  }
-
-  named = @strict.get(Subject.totals(counted.name)) else return []
-  named.filter(
-    ruling => findings.any(
-      finding => @moves(ruling, finding.impact.change) and counted.applies_to(finding.impact)
-    )
-  )
+  named = @strict.get(subject) else return []
+  named.filter(ruling => changes.any(impact => @moves(ruling, impact.change)))
 }
 
 pub spec fn Rulings.is_empty(self) -> Bool {
@@ -187,21 +160,10 @@ spec fn Rulings.has(self, ruling: Ruling, subject: Subject) -> Bool {
   @by_subject.get(subject) is some(named) and named.has(ruling)
 }
 
-pub spec fn Rulings.applies_to_change(self, ruling: Ruling, change: Impact) -> Bool {
-  @has(ruling, :change(change.change.place))
+pub spec fn Rulings.applies(self, ruling: Ruling, subject: Subject, changes: [Impact]) -> Bool {
+  @has(ruling, subject)
     and @by_version.get(ruling.version) is some(ruled)
-    and ruled.has(change)
-}
-
-pub spec fn Rulings.applies_to_totals(
-  self,
-  ruling: Ruling,
-  counted: Table,
-  findings: [Finding],
-) -> Bool {
-  @has(ruling, :totals(counted.name))
-    and @by_version.get(ruling.version) is some(ruled)
-    and ruled.has_all(counted, findings)
+    and every change in changes { ruled.has(change) }
 }
 
 // Whether the attribute differs between the ruling's two versions, and the change starts from the
@@ -219,16 +181,21 @@ pub spec fn Rulings.is_outstanding(self, ruling: Ruling, subject: Subject, chang
     and starts_alike(ruling, change, @designs)
 }
 
-pub spec fn Rulings.is_outstanding_on_totals(
+// Whether these are just the rulings that apply to a change or a total, and those that have lapsed.
+pub spec fn Rulings.are_listed(
   self,
-  ruling: Ruling,
-  counted: Table,
-  findings: [Finding],
+  subject: Subject,
+  changes: [Impact],
+  decided: Decision,
+  applied: [Ruling],
+  lapsed: [Ruling],
 ) -> Bool {
-  any finding in findings {
-    counted.applies_to(finding.impact)
-      and @is_outstanding(ruling, :totals(counted.name), finding.impact.change)
-  }
+  (every ruling: Ruling { applied.has(ruling) == @applies(ruling, subject, changes) })
+    and every ruling: Ruling {
+      lapsed.has(ruling)
+        == ((any impact in changes { @is_outstanding(ruling, subject, impact.change) })
+          and has_lapsed(ruling, decided, applied))
+    }
 }
 
 // Whether an outstanding ruling has lapsed on a change or a total. A lapse leaves the decision's

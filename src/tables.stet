@@ -99,13 +99,26 @@ pub fn Table.applies_to(self, impact: Impact) -> Bool {
   @rows.any(row => row.applies_to(impact))
 }
 
-pub fn Table.has_total_reached_by(self, impacts: [Impact]) -> Bool {
-  claim result == any total in @totals {
-    impacts.count(impact => @applies_to(impact)) >= total.at_least
+// The changes that fall under a table's rows, and those of its totals that they reach.
+pub data Tally { changes: List<read Impact>, reached: List<Total> }
+
+// Both deciding a total and refusing a ruling on one go by this, so that they always agree.
+pub fn tally(counted: Table, impacts: [Impact]) -> Tally {
+  claim identical(result.changes, counted_changes(counted, impacts))
+  claim every total: Total {
+    result.reached.has(total) == (counted.totals.has(total) and reaches(total, counted, impacts))
   }
 
-  changes = impacts.count(impact => @applies_to(impact))
-  @totals.any(total => changes >= total.at_least)
+  changes: List<read Impact> =
+    impacts.filter_map(impact => if counted.applies_to(impact) { impact } else { none })
+  reached = counted.totals.filter(total => changes.size >= total.at_least)
+  Tally { changes, reached }
+}
+
+pub fn Table.has_total_reached_by(self, impacts: [Impact]) -> Bool {
+  claim result == any total in @totals { reaches(total, self, impacts) }
+
+  not tally(self, impacts).reached.is_empty()
 }
 
 fn Table.reasons(self, impact: Impact) -> List<Reason> {
@@ -220,6 +233,14 @@ pub spec fn any_row_says(tables: [Table], impact: Impact, outcome: Outcome) -> B
 pub spec fn calls_for(tables: [Table], impact: Impact, outcome: Outcome) -> Bool {
   any_row_says(tables, impact, outcome)
     or (outcome == :specialist and is_unclassified(tables, impact))
+}
+
+pub spec fn counted_changes(counted: Table, impacts: [Impact]) -> [Impact] {
+  impacts.filter(impact => counted.applies_to(impact))
+}
+
+pub spec fn reaches(total: Total, counted: Table, impacts: [Impact]) -> Bool {
+  impacts.count(impact => counted.applies_to(impact)) >= total.at_least
 }
 
 pub spec fn gives(reasons: [Reason], outcome: Outcome) -> Bool {
