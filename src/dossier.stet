@@ -226,6 +226,13 @@ pub fn review_market(
   }
 
   prove every finding in found.findings { finding.follows(market.tables, market_rulings) }
+  prove every finding in found.findings {
+    every ruling in finding.rulings { rules_on(ruling, finding.impact, market, designs, functions) }
+  } by {
+    spec changes: List<Impact> = [finding.impact]
+    prove market_rulings.in_force.applies(ruling, :change(finding.impact.change.place), changes)
+    prove would_list(changes[0], approved, designs[ruling.version], functions)
+  }
 
   found
 }

@@ -314,11 +314,13 @@ pub proof fn ruling_on_a_change_never_vanishes(
   } by {
     entries_are_about_it(market, designs, functions, proposed, finding)
     prove finding.rulings.size == 0
-    prove rulings.starts_alike(ruling, finding.impact.change, designs)
     prove ruling.subject() == :change(place)
-    prove Rulings(market.rulings, market.approved, designs, functions)
-        .is_outstanding(ruling, :change(place), finding.impact.change)
+    prove Rulings(market.rulings, market.approved, designs, functions).strict
+        .has(ruling, :change(place))
       or ruling.outcome == :document
+    prove finding.impact.change.before == designs[market.approved].value(place)
+    spec changes: List<Impact> = [finding.impact]
+    prove changes[0].change.place == place
     prove finding.decision.honors(ruling.outcome.as_outcome)
       or finding.lapsed_rulings.has(ruling)
       or ruling.outcome == :document
@@ -356,18 +358,14 @@ pub proof fn ruling_on_a_total_never_vanishes(
   change_has_a_finding(untold.findings, approved, proposed, functions, place)
   prove every counted in market.tables {
     if ruling.table == counted.name and ruling.outcome != :document {
-      any impact in tables.counted_changes(counted, impacts_of(untold.findings)) {
-        own.is_outstanding(ruling, :totals(counted.name), impact.change)
-      }
+      own.strict.has(ruling, :totals(counted.name))
+        and any impact in tables.counted_changes(counted, impacts_of(untold.findings)) {
+          impact.change.place == place and impact.change.before == approved.value(place)
+        }
     }
   } by {
     row_is_counted(row, counted, untold.findings, approved, proposed, functions, place)
     prove ruling.subject() == :totals(counted.name)
-    prove every finding in untold.findings {
-      if finding.impact.change.place == place {
-        rulings.starts_alike(ruling, finding.impact.change, designs)
-      }
-    }
   }
 
   prove every reached in untold.totals {

@@ -5,6 +5,7 @@
 import ./decision { Decision, Outcome, combine }
 import ./design { Change, Design, Name, Place, lists_each_change_once }
 import ./impact { Impact, is_exactly_traced, trace_changes }
+import ./lapses { lapsed_among }
 import ./rulings { Ruling, Rulings, Subject, decide, is_exact }
 import ./tables { Reason, Table, Total, calls_for, classify, counted_changes, reaches, tally }
 
@@ -67,17 +68,20 @@ fn judge(market_tables: [Table], take impact: Impact, market_rulings: Rulings) -
   claim result.due == result.decision and not result.is_correction
 
   reasons = classify(market_tables, impact)
+  outcomes = reasons.map(reason => reason.outcome())
+  prove outcomes.size > 0
+  prove outcomes.has(outcomes[0])
   subject = Subject.change(impact.change.place)
-  applied = market_rulings.on(subject, [impact])
-  outstanding = market_rulings.outstanding_on(subject, [impact])
-  decided = decide(reasons.map(reason => reason.outcome()), applied, outstanding)
+  applied = market_rulings.in_force.on(subject, [impact])
+  lapsed = lapsed_among(market_rulings.strict.unanswered(subject, [impact], applied), outcomes)
+  decided = decide(outcomes, applied, lapsed)
   Finding {
     impact,
     reasons,
     rulings: applied,
-    lapsed_rulings: decided.lapsed,
-    decision: decided.decision,
-    due: decided.decision,
+    lapsed_rulings: lapsed,
+    decision: decided,
+    due: decided,
   }
 }
 
@@ -119,18 +123,20 @@ fn reached_totals(
   }
 
   tallied = tally(counted, impacts)
-  applied = market_rulings.on(:totals(counted.name), tallied.changes)
-  outstanding = market_rulings.outstanding_on(:totals(counted.name), tallied.changes)
+  subject = Subject.totals(counted.name)
+  applied = market_rulings.in_force.on(subject, tallied.changes)
+  unanswered = market_rulings.strict.unanswered(subject, tallied.changes, applied)
   tallied.reached.map(total => {
-    decided = decide([total.outcome], applied, outstanding)
+    lapsed = lapsed_among(unanswered, [total.outcome])
+    decided = decide([total.outcome], applied, lapsed)
     ReachedTotal {
       table: counted.name,
       changes: tallied.changes.size,
       total,
       rulings: applied,
-      lapsed_rulings: decided.lapsed,
-      decision: decided.decision,
-      due: decided.decision,
+      lapsed_rulings: lapsed,
+      decision: decided,
+      due: decided,
     }
   })
 }
