@@ -5,32 +5,35 @@ import ./impact { Impact, has_kind, trace_changes }
 import ./links { leads_to }
 
 // The changes that checking a version would list.
-pub type Coverage { listed: Map<Place, Impact> }
+pub type Coverage {
+  pub readonly impacts: List<Impact>,
+  positions: Map<Place, Int>,  // in `impacts`
+}
 
 pub fn Coverage.new(approved: Design, version: Design, functions: [Name]) -> Coverage {
-  claim every change: Impact {
-    result.has(change) == would_list(change, approved, version, functions)
-  }
+  claim result.is_of(approved, version, functions)
 
   impacts = trace_changes(approved, version, functions)
-  listed = Map.of(impacts, found => (found.change.place, found))
+  positions = Map.of_pairs(List.filled_by(impacts.size, at => (impacts[at].change.place, at)))
   prove every place: Place {
-    listed.has(place) == (approved.value(place) != version.value(place))
+    positions.has(place) == (approved.value(place) != version.value(place))
   }
 
-  prove every place, found in listed {
-    found.change.place == place
+  prove every place, at in positions {
+    impacts.get(at) is some(found)
+      and found.change.place == place
       and found.change.after == version.value(place)
       and impact.is_exactly_traced(found, approved, version, functions)
   }
 
-  Coverage { listed }
+  Coverage { impacts, positions }
 }
 
 pub fn Coverage.covers(self, change: Impact) -> Bool {
   claim result == @has(change)
 
-  listed = @listed.get(change.change.place) else return false
+  at = @positions.get(change.change.place) else return false
+  listed = @impacts[at]
   listed.change.after == change.change.after
     and Set.of(listed.kinds) == Set.of(change.kinds)
     and Set.of(listed.functions) == Set.of(change.functions)
@@ -38,8 +41,17 @@ pub fn Coverage.covers(self, change: Impact) -> Bool {
 
 // What covering means, for the claims.
 
+pub spec fn Coverage.is_of(self, approved: Design, version: Design, functions: [Name]) -> Bool {
+  trace_changes(approved, version, functions) returns _
+    and identical(@impacts, trace_changes(approved, version, functions))
+    and every change: Impact {
+      @has(change) == would_list(change, approved, version, functions)
+    }
+}
+
 pub spec fn Coverage.has(self, change: Impact) -> Bool {
-  @listed.get(change.change.place) is some(listed)
+  @positions.get(change.change.place) is some(at)
+    and @impacts.get(at) is some(listed)
     and listed.change.after == change.change.after
     and (every kind: Name { listed.kinds.has(kind) == change.kinds.has(kind) })
     and every function: Name {

@@ -39,8 +39,8 @@ pub fn RulingsInForce.new(
   found
 }
 
-// Traces each version once, however many of the rulings are about it.
-fn trace_versions(
+// Traces the version of each ruling, once however many of them are about it.
+pub fn trace_versions(
   current: [Ruling],
   approved: Design,
   designs: Map<Name, Design>,
@@ -49,9 +49,7 @@ fn trace_versions(
   require current.all(ruling => designs.has(ruling.version))
   claim every ruling in current { result.has(ruling.version) }
   claim every version, ruled in result {
-    designs.has(version) and every change: Impact {
-      ruled.has(change) == would_list(change, approved, designs[version], functions)
-    }
+    designs.has(version) and ruled.is_of(approved, designs[version], functions)
   }
 
   var traced = Map<Name, Coverage>()

@@ -6,7 +6,8 @@
 import json { Json }
 import ./design { Design, Name, Part, Place, Value }
 import ./evidence { CompletedTest }
-import ./impact { Impact, trace_changes }
+import ./impact { trace_changes }
+import ./in_force { trace_versions }
 import ./notification { Notification }
 import ./rulings { Ruling }
 import ./tables { Row, Table }
@@ -162,7 +163,6 @@ fn Records.check_market(self, market: Market, path: Str, edit mistakes: Mistakes
   }
 
   @check_rulings(market, path, edit mistakes)
-  @check_ruled_totals(market, path, edit mistakes)
 }
 
 fn Records.check_tables(self, market_tables: [Table], path: Str, edit mistakes: Mistakes) {
@@ -194,11 +194,39 @@ fn Records.check_version(self, version: Name, path: Str, edit mistakes: Mistakes
 fn Records.check_rulings(self, market: Market, path: Str, edit mistakes: Mistakes) {
   claim mistakes.is_empty()
     == ((old mistakes).is_empty()
-      and every ruling in market.rulings { @is_sound_ruling(ruling, market.tables) })
+      and (every ruling in market.rulings { @is_sound_ruling(ruling, market.tables) })
+      and every ruling in market.rulings { @has_its_total(ruling, market) })
 
   for index, ruling in market.rulings {
     @check_ruling(ruling, market.tables, "{path}.rulings[{index}]", edit mistakes)
   }
+
+  // A ruling in force on a table would be ignored if its version reached no total there.
+  approved = @designs.get(market.approved) else return
+  on_tables = market.rulings.filter(ruling => @ruled_table(ruling, market) is not none)
+  traced = trace_versions(on_tables, approved, @designs, @functions.keys())
+  spec was_empty = mistakes.is_empty()
+  for index, ruling in market.rulings {
+    invariant mistakes.is_empty()
+      == (was_empty and every done in market.rulings[..index] { @has_its_total(done, market) })
+
+    counted = @ruled_table(ruling, market) else continue
+    if not counted.has_total_reached_by(traced[ruling.version].impacts) {
+      named = "the table {json.quote(counted.name)}"
+      mistakes.add(
+        "{path}.rulings[{index}]",
+        "version {json.quote(ruling.version)} reaches no total of {named}",
+      )
+    }
+  }
+}
+
+// Returns the table that a ruling in force is about, if that and the ruling's version exist.
+fn Records.ruled_table(self, ruling: Ruling, market: Market) -> read Table? {
+  if ruling.table is none or ruling.from != market.approved { return none }
+  if not @designs.has(ruling.version) { return none }
+  some(:totals(name)) = ruling.subject() else return none
+  market.tables.first_where(each_table => each_table.name == name)
 }
 
 fn Records.check_ruling(
@@ -223,37 +251,6 @@ fn Records.check_ruling(
         and before.value(place) == after.value(place) {
       named = "{json.quote(place.attribute)} of {json.quote(place.part)}"
       mistakes.add(path, "{named} is the same in both versions")
-    }
-  }
-}
-
-// A ruling on a table would be ignored if its version reached no total there.
-fn Records.check_ruled_totals(self, market: Market, path: Str, edit mistakes: Mistakes) {
-  claim mistakes.is_empty()
-    == ((old mistakes).is_empty()
-      and every ruling in market.rulings { @has_its_total(ruling, market) })
-
-  approved = @designs.get(market.approved) else return
-  var traced = Map<Name, List<Impact>>()
-  for index, ruling in market.rulings {
-    invariant every version, impacts in traced { @traces_to(approved, version, impacts) }
-    invariant mistakes.is_empty()
-      == ((old mistakes).is_empty()
-        and every done in market.rulings[..index] { @has_its_total(done, market) })
-
-    if ruling.from != market.approved { continue }
-    some(:totals(name)) = ruling.subject() else continue
-    counted = market.tables.first_where(each_table => each_table.name == name) else continue
-    ruled = @designs.get(ruling.version) else continue
-    if not traced.has(ruling.version) {
-      traced[ruling.version] = trace_changes(approved, ruled, @functions.keys())
-    }
-
-    if not counted.has_total_reached_by(traced[ruling.version]) {
-      mistakes.add(
-        "{path}.rulings[{index}]",
-        "version {json.quote(ruling.version)} reaches no total of the table {json.quote(name)}",
-      )
     }
   }
 }
@@ -324,12 +321,6 @@ spec fn Records.is_sound_market(self, market: Market) -> Bool {
     })
     and (every ruling in market.rulings { @is_sound_ruling(ruling, market.tables) })
     and every ruling in market.rulings { @has_its_total(ruling, market) }
-}
-
-spec fn Records.traces_to(self, approved: Design, version: Name, impacts: [Impact]) -> Bool {
-  @designs.get(version) is some(ruled)
-    and trace_changes(approved, ruled, @functions.keys()) returns _
-    and identical(impacts, trace_changes(approved, ruled, @functions.keys()))
 }
 
 // Whether the ruling's version reaches a total, if it's a ruling in force on a table. Names that
