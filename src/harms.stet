@@ -6,10 +6,11 @@
 import ./coverage { would_list }
 import ./decision { Decision, Outcome }
 import ./design { Design, Name, Place }
-import ./dossier { Assessment, Dossier, has_been_told, review_market, rules_on }
+import ./dossier { Assessment, Dossier }
 import ./evidence { CompletedTest, is_outdated }
 import ./impact { Impact, has_kind, is_exactly_traced }
 import ./links { leads_to }
+import ./market_review { has_been_told, review_market, rules_on }
 import ./notification { review_after_notifying }
 import ./records { Market, Records }
 import ./reruns { is_relied_on }
