@@ -3,6 +3,8 @@
 // These are worded from the designs and the rows alone. They don't use the review's own kinds and
 // functions, or the ranks of the filings, so a mistake in those can't excuse itself.
 
+part promises/splitting, proofs/promises
+
 import ./coverage { would_list }
 import ./decision { Decision, Outcome }
 import ./design { Design, Name, Place }
@@ -14,7 +16,9 @@ import ./market_review { has_been_told, review_market, rules_on }
 import ./notification { review_after_notifying }
 import ./records { Market, Records }
 import ./reruns { is_relied_on }
-import ./review { Finding, Review, change_has_a_finding, impacts_of, lists_changes, review }
+import ./review {
+  Finding, Review, change_has_a_finding, impacts_of, lists_changes, review, rulings_only_add,
+}
 import ./rulings { Ruling, Rulings }
 import ./tables { Row, Situation, Table }
 
@@ -146,51 +150,6 @@ pub proof fn unforeseen_change_is_never_settled(
   }
 }
 
-// An entry that covers a finding is about the very same change.
-proof fn entries_are_about_it(
-  market: Market,
-  designs: Map<Name, Design>,
-  functions: [Name],
-  proposed: Design,
-  finding: Finding,
-) {
-  require designs.has(market.approved)
-  require is_exactly_traced(finding.impact, designs[market.approved], proposed, functions)
-  require finding.impact.change.after == proposed.value(finding.impact.change.place)
-  require every ruling in finding.rulings {
-    rules_on(ruling, finding.impact, market, designs, functions)
-  }
-
-  claim finding.rulings.size == 0
-    or is_ruled(market, designs, functions, proposed, finding.impact.change.place)
-  claim if has_been_told(finding.impact, market, designs, functions) {
-    is_told(market, designs, functions, proposed, finding.impact.change.place)
-  }
-
-  if finding.rulings.size > 0 {
-    covered_is_same(
-      finding.impact,
-      designs[market.approved],
-      designs[finding.rulings[0].version],
-      proposed,
-      functions,
-    )
-  }
-}
-
-proof fn covered_is_same(
-  change: Impact,
-  approved: Design,
-  version: Design,
-  proposed: Design,
-  functions: [Name],
-) {
-  require is_exactly_traced(change, approved, proposed, functions)
-  require change.change.after == proposed.value(change.change.place)
-  require would_list(change, approved, version, functions)
-  claim is_same_change(change.change.place, approved, version, proposed, functions)
-}
-
 spec fn does_at_least(decided: Decision, outcome: Outcome) -> Bool {
   match (outcome, decided) {
     (:specialist, _) => decided is :specialist(_)
@@ -255,19 +214,6 @@ pub proof fn required_filing_is_never_missed(
     )
     entries_are_about_it(market, designs, functions, proposed, finding)
   }
-}
-
-proof fn row_is_called_for(
-  row: Row,
-  market_tables: [Table],
-  change: Impact,
-  approved: Design,
-  version: Design,
-  functions: [Name],
-) {
-  require is_exactly_traced(change, approved, version, functions)
-  require is_required_by(row, market_tables, change.change.place, approved, version, functions)
-  claim tables.calls_for(market_tables, change, row.outcome)
 }
 
 // Whether the ruling's versions differ here, and the market has approved no change there since.
@@ -376,24 +322,6 @@ pub proof fn ruling_on_a_total_never_vanishes(
   }
 
   prove untold.decision.honors(ruling.outcome.as_outcome) or untold.decision is :specialist(_)
-}
-
-proof fn row_is_counted(
-  row: Row,
-  counted: Table,
-  findings: [Finding],
-  approved: Design,
-  version: Design,
-  functions: [Name],
-  place: Place,
-) {
-  require lists_changes(findings, approved, version, functions)
-  require is_required_by(row, [counted], place, approved, version, functions)
-  claim any finding in findings {
-    finding.impact.change.place == place and counted.applies_to(finding.impact)
-  }
-
-  change_has_a_finding(findings, approved, version, functions, place)
 }
 
 // A market is never left believing in a value that it had to be told of, whatever the rulings say.
@@ -520,29 +448,6 @@ pub proof fn rerun_never_hides_missing_evidence(
   }
 
   some_evidence_is_relied_on(supplied, supplied.designs[version], position, market, target)
-}
-
-proof fn some_evidence_is_relied_on(
-  supplied: Records,
-  proposed: Design,
-  position: Int,
-  market: Name,
-  target: Name,
-) {
-  require every run in supplied.tests { supplied.designs.has(run.version) }
-  require 0 <= position < supplied.tests.size
-  require supplied.tests[position].is_used_in(market), supplied.tests[position].covers.has(target)
-  require supplied.functions.has(target) or proposed.parts.has(target)
-  claim any at, run in supplied.tests {
-    is_evidence(run, supplied.tests[position].name, market, target)
-      and is_relied_on(at, market, supplied, proposed)
-  }
-
-  study = supplied.tests[position].name
-  if supplied.tests.find_last_where(run => is_evidence(run, study, market, target))
-      is some(latest) {
-    prove is_relied_on(latest, market, supplied, proposed)
-  }
 }
 
 // A part was tested, and has another name in each later run's version that lacks it. If none of
