@@ -2,6 +2,8 @@
 
 ## Rules that must always hold
 
+The top of [src/promises.stet](src/promises.stet) goes by these numbers, so keep the two in step.
+
 1. Splitting a change into smaller steps never avoids a filing that the combined change requires. Nor
    does any series of notifications or rulings avoid an approval that the tables require for it.
 2. Each market is compared with its own approved version. Only an approval moves that starting point.
