@@ -20,15 +20,15 @@ pub fn review_market(
 ) -> Review {
   require designs.has(market.approved), market.rulings.all(ruling => designs.has(ruling.version))
   spec own = Rulings(market.rulings, market.approved, designs, functions)
-  spec untold = review(market.tables, designs[market.approved], proposed, functions, own)
+  spec unnotified = review(market.tables, designs[market.approved], proposed, functions, own)
 
   // The decision is the same whatever the market has been told.
   claim Rulings(market.rulings, market.approved, designs, functions) returns _
   claim review(market.tables, designs[market.approved], proposed, functions, own) returns _
-  claim result.decision == untold.decision
+  claim result.decision == unnotified.decision
   claim every finding in result.findings { finding.follows(market.tables, own) }
   claim every reached in result.totals {
-    any same in untold.totals {
+    any same in unnotified.totals {
       same.table == reached.table and same.rulings == reached.rulings
     }
   }
@@ -47,7 +47,7 @@ pub fn review_market(
         ),
       )
   } else {
-    identical(result, untold)
+    identical(result, unnotified)
   }
 
   claim lists_changes(result.findings, designs[market.approved], proposed, functions)
@@ -142,6 +142,6 @@ pub spec fn has_been_told(
   market.notified is some(latest)
     and latest.from == market.approved
     and designs.get(latest.from) is some(approved)
-    and designs.get(latest.version) is some(told)
-    and would_list(change, approved, told, functions)
+    and designs.get(latest.version) is some(notified)
+    and would_list(change, approved, notified, functions)
 }

@@ -1,4 +1,7 @@
 // What's still due in a market that has been told of a version.
+//
+// Throughout, `notified` is that version's design, `as_notified` is its review, and `earlier` is
+// one of that review's findings.
 
 import ./coverage { Coverage, would_list }
 import ./decision { Decision, Outcome, combine }
@@ -16,32 +19,33 @@ fn still_due(decided: Decision, is_covered: Bool) -> Decision {
 }
 
 // Returns what the market has to be told is no longer so, from the told value to the proposed one.
-fn corrections(told: Review, market_tables: [Table], proposed: Design) -> List<Change> {
+fn corrections(as_notified: Review, market_tables: [Table], proposed: Design) -> List<Change> {
   claim every change in result {
-    any finding in told.findings {
-      had_to_be_told(finding, told, market_tables) and is_corrected_by(change, finding, proposed)
+    any earlier in as_notified.findings {
+      had_to_be_told(earlier, as_notified, market_tables)
+        and is_corrected_by(change, earlier, proposed)
     }
   }
 
-  claim every finding in told.findings {
-    if needs_correcting(finding, told, market_tables, proposed) {
-      any change in result { is_corrected_by(change, finding, proposed) }
+  claim every earlier in as_notified.findings {
+    if needs_correcting(earlier, as_notified, market_tables, proposed) {
+      any change in result { is_corrected_by(change, earlier, proposed) }
     }
   }
 
   with_filed_totals = market_tables.filter(
-    counted => told.totals.any(
+    counted => as_notified.totals.any(
       reached => reached.table == counted.name and reached.decision != :settled(:document)
     )
   )
 
   var found = List<Change>()
-  for finding in told.findings {
-    change = finding.impact.change
+  for earlier in as_notified.findings {
+    change = earlier.impact.change
     value = proposed.value(change.place)
     if value == change.after { continue }
-    if finding.decision != :settled(:document)
-        or with_filed_totals.any(counted => counted.applies_to(finding.impact)) {
+    if earlier.decision != :settled(:document)
+        or with_filed_totals.any(counted => counted.applies_to(earlier.impact)) {
       found.push(Change { place: change.place, before: change.after, after: value })
     }
   }
@@ -49,31 +53,35 @@ fn corrections(told: Review, market_tables: [Table], proposed: Design) -> List<C
   found
 }
 
-fn with_due(take finding: Finding, told: Coverage, corrected: Set<Place>) -> Finding {
+fn with_due(take finding: Finding, coverage: Coverage, corrected: Set<Place>) -> Finding {
   claim differs_only_in_due(result, old finding)
   claim result.is_correction == corrected.has(result.impact.change.place)
-  claim has_right_due(result, told.has(result.impact))
+  claim has_right_due(result, coverage.has(result.impact))
 
   is_correction = corrected.has(finding.impact.change.place)
   due = if is_correction {
     combine([finding.decision, :settled(:notify)])
   } else {
-    still_due(finding.decision, told.covers(finding.impact))
+    still_due(finding.decision, coverage.covers(finding.impact))
   }
 
   Finding { ..finding, due, is_correction }
 }
 
 // Whether the notification covers every change that the table's totals count.
-fn covers_totals(told: Coverage, counted: Table, findings: [Finding]) -> Bool {
+fn covers_totals(coverage: Coverage, counted: Table, findings: [Finding]) -> Bool {
   claim result == every finding in findings {
-    if counted.applies_to(finding.impact) { told.has(finding.impact) }
+    if counted.applies_to(finding.impact) { coverage.has(finding.impact) }
   }
 
-  findings.all(finding => told.covers(finding.impact) or not counted.applies_to(finding.impact))
+  findings.all(finding => coverage.covers(finding.impact) or not counted.applies_to(finding.impact))
 }
 
-fn totals_with_due(found: Review, market_tables: [Table], told: Coverage) -> List<ReachedTotal> {
+fn totals_with_due(
+  found: Review,
+  market_tables: [Table],
+  coverage: Coverage,
+) -> List<ReachedTotal> {
   claim result.size == found.totals.size and every at, reached in found.totals {
     result[at] == ReachedTotal { ..reached, due: result[at].due }
   }
@@ -82,19 +90,19 @@ fn totals_with_due(found: Review, market_tables: [Table], told: Coverage) -> Lis
     is_left(reached.due, reached.decision, every counted in market_tables {
       every finding in found.findings {
         if counted.name == reached.table and counted.applies_to(finding.impact) {
-          told.has(finding.impact)
+          coverage.has(finding.impact)
         }
       }
     })
   }
 
-  untold_tables = market_tables.filter_map(
-    counted => if covers_totals(told, counted, found.findings) { none } else { counted.name }
+  uncovered_tables = market_tables.filter_map(
+    counted => if covers_totals(coverage, counted, found.findings) { none } else { counted.name }
   )
 
   found.totals.map(reached => ReachedTotal {
     ..reached,
-    due: still_due(reached.decision, not untold_tables.has(reached.table)),
+    due: still_due(reached.decision, not uncovered_tables.has(reached.table)),
   })
 }
 
@@ -116,17 +124,20 @@ pub fn review_after_notifying(
   functions: [Name],
   market_rulings: Rulings,
 ) -> Review {
-  spec untold = review(market_tables, approved, proposed, functions, market_rulings)
-  spec as_told = review(market_tables, approved, notified, functions, market_rulings)
+  spec unnotified = review(market_tables, approved, proposed, functions, market_rulings)
+  spec as_notified = review(market_tables, approved, notified, functions, market_rulings)
 
   claim review(market_tables, approved, proposed, functions, market_rulings) returns _
   claim review(market_tables, approved, notified, functions, market_rulings) returns _
 
   // A notification alters no decision.
-  claim result.decision == untold.decision
-  claim result.findings.size == untold.findings.size
-    and every at, finding in untold.findings { differs_only_in_due(result.findings[at], finding) }
-  claim result.totals.size == untold.totals.size and every at, reached in untold.totals {
+  claim result.decision == unnotified.decision
+  claim result.findings.size == unnotified.findings.size
+    and every at, finding in unnotified.findings {
+      differs_only_in_due(result.findings[at], finding)
+    }
+
+  claim result.totals.size == unnotified.totals.size and every at, reached in unnotified.totals {
     result.totals[at] == ReachedTotal { ..reached, due: result.totals[at].due }
   }
 
@@ -136,7 +147,7 @@ pub fn review_after_notifying(
 
   claim every reached in result.totals {
     is_left(reached.due, reached.decision, every counted in market_tables {
-      every finding in untold.findings {
+      every finding in unnotified.findings {
         if counted.name == reached.table and counted.applies_to(finding.impact) {
           would_list(finding.impact, approved, notified, functions)
         }
@@ -145,21 +156,22 @@ pub fn review_after_notifying(
   }
 
   claim every finding in result.findings {
-    finding.is_correction == any earlier in as_told.findings {
-      needs_correcting(earlier, as_told, market_tables, proposed)
+    finding.is_correction == any earlier in as_notified.findings {
+      needs_correcting(earlier, as_notified, market_tables, proposed)
         and earlier.impact.change.place == finding.impact.change.place
     }
   }
 
   claim every change in result.withdrawn {
-    change.after == approved.value(change.place) and any earlier in as_told.findings {
-      had_to_be_told(earlier, as_told, market_tables) and is_corrected_by(change, earlier, proposed)
+    change.after == approved.value(change.place) and any earlier in as_notified.findings {
+      had_to_be_told(earlier, as_notified, market_tables)
+        and is_corrected_by(change, earlier, proposed)
     }
   }
 
-  claim every earlier in as_told.findings {
+  claim every earlier in as_notified.findings {
     place = earlier.impact.change.place
-    if needs_correcting(earlier, as_told, market_tables, proposed)
+    if needs_correcting(earlier, as_notified, market_tables, proposed)
         and proposed.value(place) == approved.value(place) {
       any change in result.withdrawn { is_corrected_by(change, earlier, proposed) }
     }
@@ -171,7 +183,7 @@ pub fn review_after_notifying(
   claim lists_changes(result.findings, approved, proposed, functions) by {
     prove identical(
       result.findings.map(finding => finding.impact.change),
-      untold.findings.map(finding => finding.impact.change),
+      unnotified.findings.map(finding => finding.impact.change),
     )
   }
 
@@ -191,8 +203,10 @@ pub fn review_after_notifying(
     }
   }
 
-  claim every earlier in as_told.findings {
-    if needs_correcting(earlier, as_told, market_tables, proposed) { result.due.honors(:notify) }
+  claim every earlier in as_notified.findings {
+    if needs_correcting(earlier, as_notified, market_tables, proposed) {
+      result.due.honors(:notify)
+    }
   } by {
     change_has_a_finding(
       result.findings, approved, proposed, functions, earlier.impact.change.place,
@@ -203,7 +217,7 @@ pub fn review_after_notifying(
   claim if result.decision.asks_for(:specialist) { result.due.honors(:specialist) }
 
   found = review(market_tables, approved, proposed, functions, market_rulings)
-  told = Coverage(approved, notified, functions)
+  coverage = Coverage(approved, notified, functions)
   to_correct = corrections(
     review(market_tables, approved, notified, functions, market_rulings),
     market_tables,
@@ -211,8 +225,8 @@ pub fn review_after_notifying(
   )
 
   corrected = Set.of(to_correct.map(change => change.place))
-  findings = found.findings.map(finding => with_due(finding, told, corrected))
-  totals = totals_with_due(found, market_tables, told)
+  findings = found.findings.map(finding => with_due(finding, coverage, corrected))
+  totals = totals_with_due(found, market_tables, coverage)
   withdrawn = to_correct.filter(change => change.after == approved.value(change.place))
   due = market_due(findings, totals, withdrawn)
   Review { decision: found.decision, due, findings, totals, withdrawn }
@@ -241,28 +255,28 @@ spec fn differs_only_in_due(finding: Finding, other: Finding) -> Bool {
 }
 
 // Whether the change needed more than documenting, by itself or in a total that counts it.
-spec fn had_to_be_told(told: Finding, as_told: Review, market_tables: [Table]) -> Bool {
-  told.decision is not :settled(:document) or any counted in market_tables {
-    counted.applies_to(told.impact) and any reached in as_told.totals {
+spec fn had_to_be_told(earlier: Finding, as_notified: Review, market_tables: [Table]) -> Bool {
+  earlier.decision is not :settled(:document) or any counted in market_tables {
+    counted.applies_to(earlier.impact) and any reached in as_notified.totals {
       reached.table == counted.name and reached.decision is not :settled(:document)
     }
   }
 }
 
 spec fn needs_correcting(
-  told: Finding,
-  as_told: Review,
+  earlier: Finding,
+  as_notified: Review,
   market_tables: [Table],
   proposed: Design,
 ) -> Bool {
-  had_to_be_told(told, as_told, market_tables)
-    and proposed.value(told.impact.change.place) != told.impact.change.after
+  had_to_be_told(earlier, as_notified, market_tables)
+    and proposed.value(earlier.impact.change.place) != earlier.impact.change.after
 }
 
-spec fn is_corrected_by(change: Change, told: Finding, proposed: Design) -> Bool {
-  proposed.value(told.impact.change.place) != told.impact.change.after
-    and change.place == told.impact.change.place
-    and identical(change.before, told.impact.change.after)
+spec fn is_corrected_by(change: Change, earlier: Finding, proposed: Design) -> Bool {
+  proposed.value(earlier.impact.change.place) != earlier.impact.change.after
+    and change.place == earlier.impact.change.place
+    and identical(change.before, earlier.impact.change.after)
     and identical(change.after, proposed.value(change.place))
 }
 

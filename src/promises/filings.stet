@@ -97,8 +97,8 @@ spec fn is_told(
   market.notified is some(latest)
     and latest.from == market.approved
     and designs.get(latest.from) is some(approved)
-    and designs.get(latest.version) is some(told)
-    and is_same_change(place, approved, told, proposed, functions)
+    and designs.get(latest.version) is some(notified)
+    and is_same_change(place, approved, notified, proposed, functions)
 }
 
 // A ruling can only stand in for a specialist. A notification can only stand in for documenting or

@@ -90,25 +90,26 @@ pub proof fn ruling_on_a_total_never_vanishes(
 
   approved = designs[market.approved]
   own = Rulings(market.rulings, market.approved, designs, functions)
-  untold = review(market.tables, approved, proposed, functions, own)
-  change_has_a_finding(untold.findings, approved, proposed, functions, place)
+  unnotified = review(market.tables, approved, proposed, functions, own)
+  change_has_a_finding(unnotified.findings, approved, proposed, functions, place)
   prove every counted in market.tables {
     if ruling.table == counted.name and ruling.outcome != :document {
       own.strict.has(ruling, :totals(counted.name))
-        and any impact in tables.counted_changes(counted, impacts_of(untold.findings)) {
+        and any impact in tables.counted_changes(counted, impacts_of(unnotified.findings)) {
           impact.change.place == place and impact.change.before == approved.value(place)
         }
     }
   } by {
-    row_is_counted(row, counted, untold.findings, approved, proposed, functions, place)
+    row_is_counted(row, counted, unnotified.findings, approved, proposed, functions, place)
     prove ruling.subject() == :totals(counted.name)
   }
 
-  prove every reached in untold.totals {
+  prove every reached in unnotified.totals {
     if ruling.table == reached.table and reached.rulings.size == 0 and ruling.outcome != :document {
       reached.decision.honors(ruling.outcome.as_outcome) or reached.lapsed_rulings.has(ruling)
     }
   }
 
-  prove untold.decision.honors(ruling.outcome.as_outcome) or untold.decision is :specialist(_)
+  prove unnotified.decision.honors(ruling.outcome.as_outcome)
+    or unnotified.decision is :specialist(_)
 }
