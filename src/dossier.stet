@@ -114,6 +114,10 @@ fn Dossier.assess_market(self, name: Name, proposed: Design, stale: [StaleTest])
   }
 
   market = @records.markets[name]
+
+  // Only a stale run can be listed, so it would be wasted work, in every market, to sort out the
+  // reruns of other studies. These are studies and not runs, since a rerun that isn't stale can
+  // replace one that is.
   stale_studies = Set.of(stale.map(found => found.completed.name))
   relied = relied_on(stale_studies, name, @records, proposed)
   Assessment {

@@ -1,6 +1,6 @@
 // Finds the runs that a market still relies on, once reruns have taken the place of others.
 //
-// A rerun takes over only what it covers, and only in the markets that rely on it. Otherwise it
+// A rerun stands in only for what it covers, and only in the markets that rely on it. Otherwise it
 // could hide outdated evidence that nothing has replaced.
 
 import ./design { Design, Name }
@@ -26,7 +26,7 @@ spec fn accounts_for(rerun: CompletedTest, gone: Name, tested: Design, supplied:
 }
 
 // Whether the rerun stands in for a run on the `tested` design, as to this function or part.
-spec fn takes_over(
+spec fn stands_in_for(
   rerun: CompletedTest,
   target: Name,
   tested: Design,
@@ -46,8 +46,8 @@ pub spec fn is_run_of(study: Name, market: Name, position: Int, tests: [Complete
     and tests[position].is_used_in(market)
 }
 
-// Whether one of the study's runs for the market, from this position on, takes the target over.
-spec fn is_taken_over(
+// Whether one of the study's runs for the market, from this position on, stands in for the target.
+spec fn any_run_stands_in(
   target: Name,
   tested: Design,
   study: Name,
@@ -58,19 +58,19 @@ spec fn is_taken_over(
 ) -> Bool {
   any later in from..supplied.tests.size {
     is_run_of(study, market, later, supplied.tests)
-      and takes_over(supplied.tests[later], target, tested, supplied, proposed)
+      and stands_in_for(supplied.tests[later], target, tested, supplied, proposed)
   }
 }
 
 // Whether the run at this position is for the market, and covers something that no rerun for that
-// market has taken over.
+// market stands in for.
 pub spec fn is_relied_on(position: Int, market: Name, supplied: Records, proposed: Design) -> Bool {
   opaque
   supplied.tests.get(position) is some(run)
     and supplied.designs.get(run.version) is some(tested)
     and run.is_used_in(market)
     and any target in run.covers {
-      not is_taken_over(target, tested, run.name, market, position + 1, supplied, proposed)
+      not any_run_stands_in(target, tested, run.name, market, position + 1, supplied, proposed)
     }
 }
 
@@ -86,8 +86,15 @@ fn possible_new_names(gone: Name, tested: Design, retested: Design) -> List<Name
   )
 }
 
-// What some runs of one study cover between them, and what each one covers, by its version.
-type Runs { covered: Set<Name> = Set(), by_version: Map<Name, List<Set<Name>>> = Map() }
+// What some runs of one study cover. It's kept in two shapes, since two questions are asked of it.
+type Runs {
+  // Whether any of the runs covers a target. Pooling them makes that one lookup, however many there
+  // are.
+  covered: Set<Name> = Set(),
+  // Whether one run, by itself, covers every part that could be a renamed one. The pool can't tell.
+  // Those parts depend on the run's version, so they're found once for each.
+  by_version: Map<Name, List<Set<Name>>> = Map(),
+}
 
 spec fn Runs.one_accounts_for(self, gone: Name, tested: Design, supplied: Records) -> Bool {
   opaque
@@ -102,9 +109,16 @@ spec fn Runs.one_accounts_for(self, gone: Name, tested: Design, supplied: Record
   }
 }
 
-// A rerun can't cover a part that its version lacks. It needn't if the proposed one lacks it too,
-// so long as it covers every name that the part may now have.
-fn Runs.take_over(self, target: Name, tested: Design, supplied: Records, proposed: Design) -> Bool {
+// Whether these runs can replace one on the `tested` design, as to this target. A rerun can't cover
+// a part that its version lacks. It needn't if the proposed one lacks it too, so long as it covers
+// every name that the part may now have.
+fn Runs.can_replace(
+  self,
+  target: Name,
+  tested: Design,
+  supplied: Records,
+  proposed: Design,
+) -> Bool {
   proved require every version, _ in @by_version { supplied.designs.has(version) }
   claim never panics
   claim result
@@ -206,11 +220,11 @@ pub fn relied_on(
     }
 
     prove every target in run.covers {
-      reruns.take_over(target, tested, supplied, proposed)
-        == is_taken_over(target, tested, run.name, market, position + 1, supplied, proposed)
+      reruns.can_replace(target, tested, supplied, proposed)
+        == any_run_stands_in(target, tested, run.name, market, position + 1, supplied, proposed)
     }
 
-    if not run.covers.all(target => reruns.take_over(target, tested, supplied, proposed)) {
+    if not run.covers.all(target => reruns.can_replace(target, tested, supplied, proposed)) {
       positions.add(position)
     }
 
