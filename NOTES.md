@@ -36,11 +36,10 @@ The top of [src/promises.stet](src/promises.stet) goes by these numbers, so keep
 - If a part affects no function while it's of some kind, going by each design's own links, then that
   kind needs a row that names no function.
 - A part that's added or removed is listed as a change to each of its attributes, its `kind` and its
-  `affects`, and each counts toward a total. A renamed part or attribute is one removed and one added.
+  `affects`, and each counts toward a total.
 - A change that was made and then undone is no change, though it may have to be withdrawn.
-- If a row has a `size` and its other conditions hold, but the attribute was added, removed or isn't
-  a number, the change goes to a specialist. Give the row `"action": "modified"` to leave additions
-  and removals to other rows.
+- An attribute that was added or removed has no size, so a row with a `size` sends it to a specialist,
+  unless the row has `"action": "modified"`.
 - A percentage is of the approved value, and any move away from 0 is over every percentage.
 - Numbers are exact, with up to 6 decimal places, and up to about 9.2 trillion either side of 0.
   Others are refused, and never rounded. Units aren't converted, so put them in the attribute's name.

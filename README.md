@@ -1,22 +1,25 @@
 # Device Change Filing Check
 
-Decides which markets must approve or be told about a change to a medical device. It compares the
-proposed design with the one that each market last approved, so small changes add up. For each market
-it answers **document internally**, **notify** or **seek approval**, or sends the change to a
-**specialist**. It lists each changed attribute, the functions that it affects and the rows that
-decided it, and the completed tests that no longer apply. Staff can record their notifications and
-specialists' rulings, and it then says what's still due.
+This program tells a maker of medical devices which markets must approve a change to a design, or be
+told about it. It's a library, with a small command that drives it.
 
-It has no regulations of its own, and the tables in examples/ are made up.
+You give it each version of the design, the tests that you've completed, and each market's approved
+version and decision tables. It compares a proposed version with the one that each market last
+approved, so small changes add up. For each market it answers **document internally**, **notify** or
+**seek approval**, or it sends the change to a **specialist**. It also lists the tests that no longer
+apply.
 
-## The command
+It has no regulations of its own, and the tables in examples/ are made up. Before you rely on it, read
+[what to watch for](#what-to-watch-for).
+
+## Checking a version
+
+From this folder, build the command, and check version C of the sample glucose meter.
 
     stet build
     tmp/main examples/meter.json C
-    tmp/main examples/meter.json C --json
 
-In the sample, a wall grew by 4% in version B, and by about as much again in C. The EU approved B,
-but the US last approved A, so it sees 8%. The [whole report](examples/meter-C.txt) begins:
+It prints this report.
 
     US (A -> C): seek approval
       carton, font: "serif" -> "sans"
@@ -27,17 +30,43 @@ but the US last approved A, so it sees 8%. The [whole report](examples/meter-C.t
       Tests that no longer apply:
         Accuracy study, run on A (changed since: strip port)
 
-In JSON, `decision` is `nothing`, `document`, `notify`, `seek_approval` or `specialist`, and
-`at_least` is the filing that's required whatever a specialist finds. `due` and `due_at_least` say the
-same of what's left to do after the market's notification.
+    EU (B -> C): notify
+      carton, font: "serif" -> "sans"
+        Changes, row 4: document internally
+      strip port, wall_mm: 1.04 -> 1.08
+        affects measure glucose
+        Changes, row 1: document internally
+      Changes, total of 2 or more (2 changes): notify
+      Tests that no longer apply:
+        Accuracy study, run on A (changed since: strip port)
+        Drop test, run on B (changed since: strip port)
 
-Give `-` as the file to read standard input. The exit code is 0 for a report, whatever it decides, 1
-for a mistake in the records or an unknown version, 2 for bad arguments or a file that can't be read,
-and 3 if the report couldn't be written in full, even if that's because its reader stopped early.
+    Japan (B -> C): ask a specialist, and at least notify
+      carton, font: "serif" -> "sans"
+        no row fits this change to a label part: ask a specialist
+      strip port, wall_mm: 1.04 -> 1.08
+        affects measure glucose
+        Hardware, row 1: notify
+      Tests that no longer apply:
+        Accuracy study, run on A (changed since: strip port)
 
-## The records
+Each market's first line gives its decision. Under that come the changed attributes, the functions that
+each one affects, and the rows that decided it.
 
-They're one JSON file, like [examples/meter.json](examples/meter.json).
+In the sample, a wall grew by 4% in version B, and by about as much again in C. The US last approved A,
+so it sees 8%, and has to approve that. The EU approved B, and sees two small changes, which together
+have to be notified. Japan's table has no row for a label, so that change goes to a specialist.
+
+Add `--json` to get [a report for another program](#the-json-report), and give `-` as the file to read
+standard input.
+
+The exit code is 0 for a report, whatever it decides. It's 1 for a mistake in the records or an unknown
+version, and 2 for bad arguments or a file that can't be read. It's 3 if the report couldn't be written
+in full, even if that's because its reader stopped early.
+
+## Writing the records
+
+The records are one JSON file, like [examples/meter.json](examples/meter.json).
 
 | Field | What it holds |
 |-|-|
@@ -58,102 +87,75 @@ these conditions.
 | `size` | the number has moved from its approved value by more than `over` and at most `up_to`. The `unit` is `percent` or `absolute`, and a `direction` is `up` or `down`. Only `unit` is required. |
 
 Every row whose conditions all hold counts, and the strictest wins. A change is classified only if
-each function that it affects has such a row. A row that names no function does for them all.
+each function that it affects has such a row. A row that names no function counts for them all. A change
+that isn't classified goes to a specialist.
 
 A total, such as `{"at_least": 2, "outcome": "notify"}`, applies once that many changed attributes
-fall under the table's rows. NOTES.md has the finer rules.
+fall under the table's rows.
 
-**Write a software version in quotes.** As a number, 2.10 is the same as 2.1. So the records are refused
-if any two versions give the same part's attribute equal numbers that aren't whole, written with
-different numbers of decimal places. Write them alike, or in quotes. That check has limits:
+## Recording a notification or a ruling
 
-- Whole numbers pass, so 2.0 to 2.00 is no change.
-- So do unequal ones. 2.9 to 2.10 is a change, but is shown and measured as a fall to 2.1.
-- An exponent moves the point, so 21e-1 and 2.1 are written alike.
-- It needs the JSON as staff wrote it. A program that saves the file again may drop or add zeros.
-  Records that a caller of the library decodes or builds aren't checked.
+Once you've notified a market, or a specialist has ruled on a change, add that to the market's records.
+The report then says what's still due. In [examples/notified.json](examples/notified.json), the EU was
+told of B while A was approved. No row fits the battery's new capacity, so a specialist has ruled on it.
 
-## Reruns
+```json
+{
+  "kinds": ["hardware"],
+  "attributes": ["supplier", "mah"],
+  "functions": ["measure"],
+  "designs": {
+    "A": {"parts": {"battery": {"kind": "hardware", "affects": ["measure"],
+      "attributes": {"supplier": "S1", "mah": 220}}}},
+    "B": {"parts": {"battery": {"kind": "hardware", "affects": ["measure"],
+      "attributes": {"supplier": "S2", "mah": 225}}}}
+  },
+  "markets": {
+    "EU": {
+      "approved": "A",
+      "tables": [{"name": "Changes", "rows": [{"attribute": "supplier", "outcome": "notify"}]}],
+      "notified": {"from": "A", "version": "B"},
+      "rulings": [{"from": "A", "version": "B", "reference": "SR-1", "outcome": "document",
+        "part": "battery", "attribute": "mah"}]
+    }
+  }
+}
+```
 
-To record a rerun, keep the old run, and add the new one further down `tests`. Give it exactly the
-same name, and the version that it ran on.
+Check version B.
 
-    "tests": [
-      {"name": "Accuracy study", "version": "A", "covers": ["measure glucose"]},
-      {"name": "Accuracy study", "version": "C", "covers": ["measure glucose"]}
-    ]
+    tmp/main examples/notified.json B
+
+The decision is still to notify, but the report shows that nothing is left to do.
+
+    EU (A -> B): notify
+      Due now, after notifying B: nothing to file
+      battery, mah: 220 -> 225
+        affects measure
+        no row fits this change to a hardware part that affects measure: ask a specialist
+        ruling SR-1: document internally
+        already notified
+      battery, supplier: "S1" -> "S2"
+        affects measure
+        Changes, row 1: notify
+        already notified
+
+A market has one `notified`, which is its latest. A ruling's `outcome` is `document`, `notify` or
+`seek_approval`. To rule on a table's totals, give `table` in place of `part` and `attribute`. When a
+market approves a version, change its `approved`.
+
+## Recording a rerun
+
+When you run a test again, keep the old run, and add the new one further down `tests`. Give it exactly
+the same name, and the version that it ran on. For example, add this to the end of the sample's `tests`.
+
+    {"name": "Accuracy study", "version": "C", "covers": ["measure glucose"]}
 
 The run on A is then *replaced*, and is left out of both reports. The rerun is judged like any other
 test, so it's listed if something that it depends on differs from C. It alters no decision, and nothing
 that's due.
 
-If an old run is still listed, compare its `markets` and `covers` with the rerun's.
-
-- A rerun replaces a run only in the markets that rely on the rerun.
-- It has to cover every function and part that the old run does, alone or with other reruns.
-- It can leave out a part that's in neither its own version nor the proposed one, but only if it covers,
-  by name, every *new* part of the kind that the gone part had. A new part is one that the rerun's
-  version has, and the old run's version lacks. One rerun has to cover them all by itself.
-
-That's because the records can't tell a renaming from a removal. So an unrelated new part of that kind
-has to be covered too. And a renaming still passes for a removal if the part also changes its kind,
-takes a name that the old run's version already had, or only comes back after the rerun's version.
-
-## Notifications and rulings
-
-This market was last told of C while B was approved, and a specialist has ruled on one of C's changes.
-
-    "Japan": {"approved": "B", "tables": [...],
-      "notified": {"from": "B", "version": "C"},
-      "rulings": [{"from": "B", "version": "C", "reference": "SR-1", "outcome": "document",
-        "part": "carton", "attribute": "font"}]}
-
-A ruling's `outcome` is `document`, `notify` or `seek_approval`. To rule on a table's totals, give
-`table` in place of `part` and `attribute`. While its `from` is the approved version, such a ruling is
-refused unless its `version` reaches a total of that table.
-
-An entry applies while its `from` is the approved version, and only to the changes that it *covers*:
-those that its own version has too, with the same new value, kinds and affected functions. It covers a
-total if it covers every change that the total counts.
-
-- A ruling takes the place of "ask a specialist". It can raise the filing, and never lowers it.
-- A notification alters no decision. But what it covers is no longer due, if the decision on that is
-  to document or notify.
-- If the market was told of a change that needed more than documenting, by itself or in a total that
-  counted it, and the value is now another, at least "notify" is due. If it's back at the approved
-  value, it's listed as withdrawn.
-
-With those entries, the sample's report on C says:
-
-    Japan (B -> C): notify
-      Due now, after notifying C: nothing to file
-      carton, font: "serif" -> "sans"
-        no row fits this change to a label part: ask a specialist
-        ruling SR-1: document internally
-        already notified
-
-A ruling of `notify` or `seek_approval` has *lapsed* on the change that it names, or on a reached
-total of its table, when all of these hold:
-
-- No ruling applies to that change or total.
-- The attribute differs between the ruling's `from` and `version`, and the approved version has
-  `from`'s value. For a total, that's so of some attribute that it counts.
-- The ruling is stricter than the filing that the change or total otherwise requires.
-
-That change or total goes to a specialist, with its filing as the "at least", until a new ruling
-applies. A ruling goes by names, so it doesn't follow a part, attribute or table that's renamed.
-
-    battery, mah: 220 -> 226
-      affects measure
-      Changes, row 1: document internally
-      ruling SR-1 (seek approval) has lapsed: ask a specialist
-
-In JSON, each change and total has its own `decision` and `due`. Its `rulings` are the references that
-apply, and its `lapsed_rulings` those that have lapsed, both in the records' order. A market's
-`withdrawn` gives each `part`, `attribute` and the value `told`, which is left out if the market was
-told that the attribute was removed.
-
-## The library
+## Using the library
 
 Add it to your own project with `stet add FOLDER maker/filing_check`, where FOLDER is this one and
 `maker` is any scope. [filing_check.stet](filing_check.stet) lists what you can import. It reads no
@@ -173,7 +175,103 @@ fn markets_to_hold(records_json: Str, version: Str) -> List<Text> {
 }
 ```
 
+## What to watch for
+
+The program gives no warning of most of these.
+
+- **A renamed part counts as one removed and one added.** So it escapes the rows for `modified`, and
+  their sizes, however much its attributes have changed. The same goes for a renamed attribute.
+- **Don't edit a version once a notification, ruling or test names it.** They would vouch for the new
+  values. Add a new version instead.
+- **A row that fits every change hides gaps.** A change that falls in a hole between the size rows, or
+  whose part's link to a function was forgotten, gets that row's outcome and doesn't go to a specialist.
+- **A ruling goes by names.** It doesn't follow a part, attribute or table that's renamed.
+- **Write a software version in quotes.** As a number, 2.10 is the same as 2.1, and
+  [the check for that](#numbers) has limits.
+- **Renaming thousands of parts is slow.** Renaming 5,000 tested parts at once, in 20 markets, takes
+  about 15 seconds.
+
+## The rules in detail
+
+You need these only when an answer surprises you. [NOTES.md](NOTES.md) has the rules that must always
+hold, and a few finer ones.
+
+### What a notification or ruling covers
+
+A notification or ruling applies while its `from` is the approved version, and only to the changes that
+it *covers*. Those are the ones that its own version has too, with the same new value, kinds and
+affected functions. It covers a total if it covers every change that the total counts.
+
+- A ruling takes the place of "ask a specialist". It can raise the filing, and never lowers it.
+- While its `from` is the approved version, a ruling on a table is refused unless its `version` reaches
+  a total of that table.
+- A notification alters no decision. But what it covers is no longer due, if the decision on that is
+  to document or notify.
+- If the market was told of a change that needed more than documenting, by itself or in a total that
+  counted it, and the value is now another, at least "notify" is due. If it's back at the approved
+  value, it's listed as withdrawn.
+
+### When a ruling lapses
+
+A ruling of `notify` or `seek_approval` has *lapsed* on the change that it names, or on a reached
+total of its table, when all of these hold:
+
+- No ruling applies to that change or total.
+- The attribute differs between the ruling's `from` and `version`, and the approved version has
+  `from`'s value. For a total, that's so of some attribute that it counts.
+- The ruling is stricter than the filing that the change or total otherwise requires.
+
+That change or total goes to a specialist, with its filing as the "at least", until a new ruling
+applies. Here the ruling was on a capacity of 225, which has since become 226.
+
+    battery, mah: 220 -> 226
+      affects measure
+      Changes, row 1: document internally
+      ruling SR-1 (seek approval) has lapsed: ask a specialist
+
+### When a rerun replaces a run
+
+If an old run is still listed, compare its `markets` and `covers` with the rerun's.
+
+- A rerun replaces a run only in the markets that rely on the rerun.
+- It has to cover every function and part that the old run does, alone or with other reruns.
+- It can leave out a part that's in neither its own version nor the proposed one, but only if it covers,
+  by name, every *new* part of the kind that the gone part had. A new part is one that the rerun's
+  version has, and the old run's version lacks. One rerun has to cover them all by itself.
+
+That's because the records can't tell a renaming from a removal. So an unrelated new part of that kind
+has to be covered too. And a renaming still passes for a removal if the part also changes its kind,
+takes a name that the old run's version already had, or only comes back after the rerun's version.
+
+### Numbers
+
+The records are refused if any two versions give the same part's attribute equal numbers that aren't
+whole, written with different numbers of decimal places, such as 2.1 and 2.10. Write them alike, or in
+quotes. That check has these limits.
+
+- Whole numbers pass, so 2.0 to 2.00 is no change.
+- Unequal numbers pass too. Going from 2.9 to 2.10 is a change, but it's shown and measured as a fall
+  to 2.1.
+- An exponent moves the point, so 21e-1 and 2.1 are written alike.
+- It needs the JSON as staff wrote it. A program that saves the file again may drop or add zeros.
+  Records that a caller of the library decodes or builds aren't checked.
+
+### The JSON report
+
+A market's `decision` is `nothing`, `document`, `notify`, `seek_approval` or `specialist`, and its
+`at_least` is the filing that's required whatever a specialist finds. `due` and `due_at_least` say the
+same of what's left to do after the market's notification.
+
+Each change and total has its own `decision` and `due`. Its `rulings` are the references that apply, and
+its `lapsed_rulings` are those that have lapsed, both in the records' order. A market's `withdrawn`
+gives each `part`, `attribute` and the value `told`, which is left out if the market was told that the
+attribute was removed.
+
 ## What's proved, and what's tested
+
+The rules by which the library decides are proved. Reading the JSON and wording the reports are only
+tested. `stet prove` checks the proofs, and `stet test --scripts` runs the tests.
+[src/promises.stet](src/promises.stet) leads from each rule that must always hold to its claims.
 
 These are proved of the library, for all records.
 
@@ -244,23 +342,24 @@ They don't rule out a crash. They know only the links that are recorded: "affect
 mean a chain whose links may each come from either of the two designs. And they compare numbers by
 value, so to them 2.1 and 2.10 are the same.
 
-**Only tested.**
+**These are only tested.**
 
-- That the text and JSON reports show the library's answer, in the right words. Only the text says
+- The text and JSON reports show the library's answer, in the right words. Only the text says
   which version was notified, and which changes correct it. Both are compared in full on random
   devices, for each possible decision, and on a device with long lists. Any character of a text can be
   read back from either.
-- Reading the JSON, including that a misspelled or repeated field is refused, and so are equal numbers
+- The JSON is read correctly. A misspelled or repeated field is refused, and so are equal numbers
   that are written with different decimal places.
-- The rows and gaps that are cited for a change, the tables and counts that are given for totals, the
-  order of the changes, rulings, withdrawals and tests, and that no function, kind, total, ruling,
+- The right rows and gaps are cited for a change, and the right tables and counts are given for totals.
+  The changes, rulings, withdrawals and tests are in order, and no function, kind, total, ruling,
   withdrawal or test is listed twice. These are compared with a slow model on random devices, as are
   the decisions and what's due.
-- The wording and paths of mistakes, that all are reported at once, and the other exit codes.
+- Mistakes have the right wording and paths, and are all reported at once. The other exit codes are as
+  given above.
 
-**Checked at run time,** as records are read or built: that no name or reference is blank, that there's
-a market, that a test's lists aren't empty, that no attribute is named `kind` or `affects`, and that
-sizes and totals are in range.
+**These are checked at run time,** as records are read or built. No name or reference is blank, there's
+a market, a test's lists aren't empty, no attribute is named `kind` or `affects`, and sizes and totals
+are in range.
 
 Scripts run the built command with its output lost in several ways, and on 5,000 parts in 5 versions
 and 20 markets, where a report takes under two seconds, or about three with 40,000 rulings. With 55,000

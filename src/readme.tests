@@ -1,11 +1,28 @@
-// The library as another project sees it, starting with the example from README.md.
+// README.md's examples, and the library as another project sees it.
 
 import filing_check {
   CompletedTest, Design, Dossier, Market, Notification, Part, Records, Row, Ruling, Table,
 }
 import json
+import server/scenarios
+import ./command { printed, with_tool }
 import ./helpers { sample }
 import ./report
+
+const readme: Str = embed "../README.md"
+const notified_sample: Str = embed "../examples/notified.json"
+
+fn indented(text: Str) -> Text {
+  text.lines().map(line => if line.is_empty() { "\n" } else { "    {line}\n" }).join("")
+}
+
+test "README.md shows just what its two commands print" with scenarios {
+  expect readme.contains(notified_sample)
+  with_tool(() => {
+    expect readme.contains("\n\n{indented(printed(sample, "C"))}\n")
+    expect readme.contains("\n\n{indented(printed(notified_sample, "B"))}\n")
+  })
+}
 
 fn markets_to_hold(records_json: Str, version: Str) -> List<Text> {
   dossier = Dossier.from_json(records_json)
