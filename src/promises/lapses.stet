@@ -50,16 +50,9 @@ pub proof fn ruling_on_a_change_never_vanishes(
   } by {
     entries_are_about_it(market, designs, functions, proposed, finding)
     prove finding.rulings.size == 0
-    prove ruling.subject() == :change(place)
-    prove Rulings(market.rulings, market.approved, designs, functions).strict
-        .has(ruling, :change(place))
-      or ruling.outcome == :document
-    prove finding.impact.change.before == designs[market.approved].value(place)
-    spec changes: List<Impact> = [finding.impact]
-    prove changes[0].change.place == place
-    prove finding.decision.honors(ruling.outcome.as_outcome)
-      or finding.lapsed_rulings.has(ruling)
-      or ruling.outcome == :document
+    if ruling.outcome != :document {
+      strict_ruling_is_met_or_lapsed(market, designs, functions, finding, ruling)
+    }
   }
 }
 

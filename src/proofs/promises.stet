@@ -102,6 +102,31 @@ proof fn row_is_called_for(
   claim tables.calls_for(market_tables, change, row.outcome)
 }
 
+proof fn strict_ruling_is_met_or_lapsed(
+  market: Market,
+  designs: Map<Name, Design>,
+  functions: [Name],
+  finding: Finding,
+  ruling: Ruling,
+) {
+  spec place = finding.impact.change.place
+  spec own = Rulings(market.rulings, market.approved, designs, functions)
+
+  require has_versions(market, designs), is_outstanding(ruling, place, market, designs)
+  require ruling.subject() == :change(place), ruling.outcome != :document
+  require Rulings(market.rulings, market.approved, designs, functions) returns _
+  require finding.follows(market.tables, own), finding.rulings.size == 0
+  require finding.impact.change.before == designs[market.approved].value(place)
+
+  claim finding.decision.honors(ruling.outcome.as_outcome) or finding.lapsed_rulings.has(ruling)
+
+  changes: List<Impact> = [finding.impact]
+  prove own.strict.has(ruling, :change(place))
+  prove designs[ruling.from].value(changes[0].change.place) == changes[0].change.before
+  prove finding.decision.honors(ruling.outcome.as_outcome)
+    or own.strict.has_lapsed(ruling, :change(place), changes, finding.rulings, finding.decision)
+}
+
 proof fn row_is_counted(
   row: Row,
   counted: Table,
