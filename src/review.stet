@@ -235,8 +235,6 @@ pub proof fn rulings_only_add(
 
   nothing_is_ruled(plain, market_tables, unruled)
   if ruled.is_empty() { nothing_is_ruled(found, market_tables, ruled) }
-  prove plain.findings.size == found.findings.size
-  prove every at, finding in plain.findings { identical(finding.impact, found.findings[at].impact) }
 
   prove every at, finding in plain.findings {
     if finding.decision.asks_for(outcome) { found.findings[at].decision.honors(outcome) }

@@ -102,7 +102,4 @@ pub proof fn ruling_on_a_total_never_vanishes(
       reached.decision.honors(ruling.outcome.as_outcome) or reached.lapsed_rulings.has(ruling)
     }
   }
-
-  prove unnotified.decision.honors(ruling.outcome.as_outcome)
-    or unnotified.decision is :specialist(_)
 }

@@ -121,10 +121,7 @@ proof fn strict_ruling_is_met_or_lapsed(
   claim finding.decision.honors(ruling.outcome.as_outcome) or finding.lapsed_rulings.has(ruling)
 
   changes: List<Impact> = [finding.impact]
-  prove own.strict.has(ruling, :change(place))
   prove designs[ruling.from].value(changes[0].change.place) == changes[0].change.before
-  prove finding.decision.honors(ruling.outcome.as_outcome)
-    or own.strict.has_lapsed(ruling, :change(place), changes, finding.rulings, finding.decision)
 }
 
 proof fn row_is_counted(
