@@ -14,16 +14,7 @@ pub fn RulingsInForce.new(
   functions: [Name],
 ) -> RulingsInForce {
   require designs.has(approved), recorded.all(ruling => designs.has(ruling.version))
-  claim every ruling: Ruling, subject: Subject, changes: List<Impact> {
-    result.applies(ruling, subject, changes)
-      == (recorded.has(ruling)
-        and ruling.from == approved
-        and ruling.subject() == subject
-        and every change in changes {
-          would_list(change, designs[approved], designs[ruling.version], functions)
-        })
-  }
-
+  claim result.are_of(recorded, approved, designs, functions)
   claim if recorded.is_empty() { result.is_empty() }
 
   current = recorded.filter(ruling => ruling.from == approved)
@@ -75,6 +66,24 @@ pub fn RulingsInForce.on(self, subject: Subject, changes: [read Impact]) -> List
 }
 
 // What applying means, for the claims.
+
+// Whether a ruling applies exactly when it's in force, and names and covers the change or total.
+pub spec fn RulingsInForce.are_of(
+  self,
+  recorded: [Ruling],
+  approved: Name,
+  designs: Map<Name, Design>,
+  functions: [Name],
+) -> Bool {
+  designs.has(approved) and every ruling: Ruling, subject: Subject, changes: List<Impact> {
+    @applies(ruling, subject, changes)
+      == (recorded.has(ruling)
+        and ruling.from == approved
+        and ruling.subject() == subject
+        and designs.get(ruling.version) is some(ruled)
+        and every change in changes { would_list(change, designs[approved], ruled, functions) })
+  }
+}
 
 pub spec fn RulingsInForce.applies(
   self,

@@ -7,10 +7,7 @@ import ./impact { Impact }
 import ./rulings { Ruling, Subject }
 
 // A market's rulings to notify or seek approval, whether or not they're in force.
-pub type StrictRulings {
-  by_subject: Map<Subject?, List<Ruling>>,
-  pub readonly designs: read Map<Name, Design>,
-}
+pub type StrictRulings { by_subject: Map<Subject?, List<Ruling>>, designs: read Map<Name, Design> }
 
 // The whole rule, as README.md gives it. `changes` are the subject's one change, or all that its
 // totals count. A lapse leaves the filing as it was, so `decided` has the one otherwise required.
@@ -33,18 +30,8 @@ pub spec fn StrictRulings.has_lapsed(
     and not decided.honors(ruling.outcome.as_outcome)
 }
 
-pub spec fn StrictRulings.has(self, ruling: Ruling, subject: Subject) -> Bool {
-  @by_subject.get(subject) is some(named) and named.has(ruling)
-}
-
 pub fn StrictRulings.new(recorded: [Ruling], designs: Map<Name, Design>) -> StrictRulings {
-  claim identical(result.designs, designs)
-  claim every ruling: Ruling, subject: Subject {
-    result.has(ruling, subject)
-      == (recorded.has(ruling)
-        and ruling.outcome is :notify | :seek_approval
-        and ruling.subject() == subject)
-  }
+  claim result.are_of(recorded, designs)
 
   strict = recorded.filter(ruling => ruling.outcome != :document)
   StrictRulings { by_subject: strict.group_by(ruling => ruling.subject()), designs }
@@ -80,4 +67,19 @@ pub fn StrictRulings.unanswered(
 pub fn lapsed_among(unanswered: [Ruling], outcomes: [Outcome]) -> List<Ruling> {
   filing = strictest(outcomes).least_filing()
   unanswered.filter(ruling => ruling.outcome.as_outcome.filing.rank > filing.rank)
+}
+
+// Which rulings are held, for the claims.
+
+pub spec fn StrictRulings.has(self, ruling: Ruling, subject: Subject) -> Bool {
+  @by_subject.get(subject) is some(named) and named.has(ruling)
+}
+
+pub spec fn StrictRulings.are_of(self, recorded: [Ruling], designs: Map<Name, Design>) -> Bool {
+  identical(@designs, designs) and every ruling: Ruling, subject: Subject {
+    @has(ruling, subject)
+      == (recorded.has(ruling)
+        and ruling.outcome is :notify | :seek_approval
+        and ruling.subject() == subject)
+  }
 }

@@ -21,7 +21,7 @@
 //       Exactly: `review`
 //  7. A notification or a ruling excuses only what it covered.
 //       filings: `required_filing_is_never_missed`
-//       Exactly: `RulingsInForce.new`, `review_after_notifying`
+//       Exactly: `Rulings.new`, `review`, `review_after_notifying`
 //  8. A lapsed ruling sends its change or total to a specialist.
 //       lapses: `ruling_on_a_change_never_vanishes`, `ruling_on_a_total_never_vanishes`
 //       Exactly: `review`, by `StrictRulings.has_lapsed`, and `decide`

@@ -57,6 +57,9 @@ pub fn Rulings.new(
   functions: [Name],
 ) -> Rulings {
   require designs.has(approved), recorded.all(ruling => designs.has(ruling.version))
+  claim result.in_force.are_of(recorded, approved, designs, functions)
+  claim result.strict.are_of(recorded, designs)
+  claim if recorded.is_empty() { result.is_empty() }
 
   Rulings {
     in_force: RulingsInForce(recorded, approved, designs, functions),
